@@ -1,0 +1,16 @@
+# Notes
+
+## Open questions about the spec
+- **What is the "preceding window" of a container that has just started?** It has none yet, so nothing moves until it has run for a whole window. Read the other way, an empty history would meet any limit, and the first scan would move all that wasn't used in the first period.
+- **Is the limit a promise about the future?** No. The spec picks the threshold by the past alone, so a container that changes its habits can suffer more faults than the limit. The report shows each container's worst window, so that this isn't hidden.
+- **What is the limit's unit?** A count of faults for each container in each window, and not a share of its working set.
+- **Do slow pages come back when the threshold rises, or when there's none?** No, since "nothing moves". Only a use brings a page back.
+
+## Rules that must always hold
+1. The chosen threshold is the lowest that would have met the fault limit over the preceding window.
+2. If no threshold would have met the limit, nothing moves.
+3. No page is moved before it has sat idle for as long as the threshold, and every page that has is moved.
+4. Decisions never use future accesses.
+5. Each container's fast and slow pages always add up to its total.
+6. The report is honest: each use of a slow page is one fault, and memory counts as saved only while it's slow.
+7. A damaged trace is refused, with its line number, and never gets a report.

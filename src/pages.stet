@@ -1,0 +1,131 @@
+// One container's pages: how long each has been idle, and which tier it's in.
+//
+// As with a processor's accessed bits, a use only sets a bit, and the next scan turns those bits
+// into ages. Pages are kept in blocks of 64, so that one word has a bit for each and one vector has
+// their ages. A page takes ten bits in all.
+import masks
+import ./ages { Histogram, Threshold, empty_histogram }
+
+// This is as many items as a List can hold, and far more than will fit in memory.
+pub const max_pages = 1 << 48
+
+pub type PageCount = Int where 1 <= it <= max_pages
+
+// The pages from `first` to `last`, including both.
+pub data Range { first: Size, last: Size } where first <= last
+
+const block_size = 64
+const all_pages = u64.max_value()
+
+type BlockAges = [u8; block_size]
+
+// The two words are side by side so that a use costs one cache miss.
+type BlockBits {
+  used: u64,  // since the last scan
+  slow: u64,
+}
+
+pub type Pages {
+  pub readonly total: PageCount,
+  pub readonly slow: Size,
+  ages: List<BlockAges>,
+  bits: List<BlockBits>,
+} where slow <= total, ages.size == bits.size
+
+// All pages start in fast memory, and count as just used.
+pub fn Pages.new(total: PageCount) -> Pages {
+  blocks = total.ceil_div(block_size)
+  var bits = List.filled(blocks, BlockBits { used: all_pages, slow: 0 })
+
+  // The last block's spare places are marked as slow, so that no scan counts them as moved.
+  real = up_to(total - 1)
+  bits[blocks - 1] = BlockBits { used: real, slow: ~real }
+  Pages { total, slow: 0, ages: List.filled(blocks, [u8(0); block_size]), bits }
+}
+
+pub fn Pages.fast(self) -> Size {
+  claim result + @slow == @total
+
+  @total - @slow
+}
+
+// Uses the pages, and brings the slow ones back to fast memory. Returns how many those were.
+pub fn Pages.touch(edit self, range: Range) -> Size {
+  require range.last < @total
+
+  last_block = range.last / block_size
+  var faults = 0, mask = all_pages <<% (range.first % block_size)
+  for block in range.first / block_size..last_block {
+    faults += @bits[block].touch(mask)
+    mask = all_pages
+  }
+
+  faults += @bits[last_block].touch(mask & up_to(range.last))
+  @slow -= faults
+  faults
+}
+
+// The mask of a page and of those before it in its block.
+fn up_to(page: Size) -> u64 { all_pages >> (block_size - 1 - page % block_size) }
+
+fn BlockBits.touch(edit self, mask: u64) -> Int {
+  faults = (@slow & mask).count_ones()
+  @slow &= ~mask
+  @used |= mask
+  faults
+}
+
+// Returns how old the pages were that have been used since the last scan. Each counts once.
+pub fn Pages.reuses(self) -> Histogram { count_reuses(@ages, @bits) }
+
+// Ends a period. It updates the ages, and moves each fast page that has reached the threshold.
+// Returns how many it moved.
+pub fn Pages.scan(edit self, threshold: Threshold?) -> Size {
+  moved = age_and_move(edit @ages, edit @bits, threshold)
+  @slow += moved
+  moved
+}
+
+simd fn count_reuses(block_ages: [BlockAges], bits: [BlockBits]) -> Histogram {
+  require block_ages.size == bits.size
+
+  var reuses = empty_histogram
+  for block in 0..bits.size {
+    // Neighbors tend to be equally old, so this takes one step for each age and not for each page.
+    var left = bits[block].used
+    while left != 0 {
+      row = block_ages[block]
+      age = block_ages[block][left.trailing_zeros()]
+      same_age = masks.bitmask_x64(k => row[k] == age)
+      reuses[age] += (left & same_age).count_ones()
+      left &= ~same_age
+    }
+  }
+
+  reuses
+}
+
+simd fn age_and_move(
+  edit block_ages: [BlockAges],
+  edit bits: [BlockBits],
+  threshold: Threshold?,
+) -> Size {
+  require block_ages.size == bits.size
+
+  (cold_age, movable) = if threshold is some(age) { (u8(age), all_pages) } else { (u8(0), u64(0)) }
+  var moved = 0
+  for block in 0..bits.size {
+    BlockBits { used, slow } = bits[block]
+    var row = block_ages[block]
+    for k in 0..block_size {
+      row[k] = if (used >> k) & 1 == 1 { 0 } else { row[k].saturating_add(1) }
+    }
+
+    cold = masks.bitmask_x64(k => row[k] >= cold_age) & movable
+    block_ages[block] = row
+    bits[block] = BlockBits { used: 0, slow: slow | cold }
+    moved += (cold & ~slow).count_ones()
+  }
+
+  moved
+}

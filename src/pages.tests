@@ -1,0 +1,99 @@
+import random
+
+// The plain version, which keeps a record for each page.
+type PlainPage { age: Int = 0, is_used: Bool = true, is_slow: Bool = false }
+
+// Runs the real pages and the plain ones side by side, and compares them after each step.
+type Pair { real: Pages, plain: List<PlainPage> }
+
+fn Pair.new(total: PageCount) -> Pair {
+  Pair { real: Pages.new(total), plain: List.filled(total, PlainPage {}) }
+}
+
+fn Pair.touch(edit self, first: Size, last: Size) {
+  var faults = 0
+  for edit page in @plain[first..last + 1] {
+    if page.is_slow { faults += 1 }
+    page.is_slow = false
+    page.is_used = true
+  }
+
+  expect @real.touch(Range { first, last }) == faults
+  @compare()
+}
+
+fn Pair.scan(edit self, threshold: Threshold?) {
+  var reuses = [0; 256], moved = 0
+  for edit page in @plain {
+    if page.is_used { reuses[page.age] += 1 }
+    page.age = if page.is_used { 0 } else { min(page.age + 1, 255) }
+    page.is_used = false
+    if threshold is some(age) and page.age >= age and not page.is_slow {
+      page.is_slow = true
+      moved += 1
+    }
+  }
+
+  counted = @real.reuses()
+  for age in 0..256 { expect counted[age] == reuses[age] }
+  expect @real.scan(threshold) == moved
+  @compare()
+}
+
+fn Pair.compare(self) {
+  expect @real.slow == @plain.count(page => page.is_slow)
+  expect @real.fast() == @plain.count(page => not page.is_slow)
+  for i, page in @plain {
+    expect @real.ages[i / 64][i % 64] == page.age
+    expect ((@real.bits[i / 64].slow >> (i % 64)) & 1 == 1) == page.is_slow
+  }
+}
+
+type LowThreshold = Int where 1 <= it <= 4
+type Step = touch(u8, u8) | scan(LowThreshold?)
+
+test "pages agree with the plain version" (last_page: u8, steps: List<Step>) {
+  total = Int(last_page) + 1
+  var pair = Pair.new(total)
+  for step in steps {
+    match step {
+      :touch(a, b) => pair.touch(min(a % total, b % total), max(a % total, b % total))
+      :scan(threshold) => pair.scan(threshold.map(age => Threshold(age)))
+    }
+  }
+}
+
+test "ranges and totals at the edges of a block" {
+  total = each(1, 63, 64, 65, 128, 129, 200)
+  edges = [0, 1, 62, 63, 64, 65, 127, 128, 199].filter(page => page < total)
+  var pair = Pair.new(total)
+  for first in edges {
+    for last in edges.filter(page => page >= first) {
+      pair.scan(1)
+      pair.scan(1)
+      expect pair.real.fast() == 0
+      pair.touch(first, last)
+    }
+  }
+}
+
+test "a block can hold many different ages" {
+  var pair = Pair.new(130), rng = random.new(1)
+  for _ in 0..100 {
+    page = rng.below(130)
+    pair.touch(page, page)
+    pair.scan(40)
+  }
+
+  pair.touch(0, 129)
+  pair.scan(40)
+}
+
+test "an age stops at 255, and doesn't wrap" {
+  var pair = Pair.new(3)
+  for _ in 0..300 { pair.scan(none) }
+  pair.touch(1, 1)
+  expect pair.real.reuses()[255] == 1
+  pair.scan(255)
+  expect pair.real.slow == 2
+}

@@ -1,0 +1,110 @@
+// A running container, which learns its own threshold and keeps its own accounts.
+import ./ages { Threshold, faults_under, lowest_threshold, max_age }
+import ./pages { PageCount, Pages, Range }
+import ./policy { Policy, Seconds }
+import ./window { Window }
+
+pub type Container {
+  pub readonly name: Text,
+  pub readonly pages: Pages,
+  pub readonly threshold: Threshold? = none,
+  policy: Policy,
+  started: Seconds,
+  window: Window,
+  period_faults: Size = 0,  // since the last scan
+  faults: Size = 0,
+  worst_window: Size = 0,
+  slow_page_seconds: i128 = 0,  // up to accounted_until
+  accounted_until: Seconds,
+}
+
+// How a container did over its whole life.
+pub data Summary {
+  name: Text,
+  pages: PageCount,
+  lifetime: Seconds,
+  threshold: Threshold?,  // at the end
+  slow_pages: Size,       // at the end
+  slow_page_seconds: i128,
+  faults: Size,
+  worst_window: Size,  // the most faults in any one window
+}
+
+pub fn Container.new(name: Str, total: PageCount, now: Seconds, policy: Policy) -> Container {
+  Container {
+    name,
+    pages: Pages.new(total),
+    policy,
+    started: now,
+    window: Window.new(policy.periods_per_window()),
+    accounted_until: now,
+  }
+}
+
+pub fn Container.touch(edit self, now: Seconds, ranges: [Range]) {
+  require every range in ranges { range.last < @pages.total }
+
+  @account_until(now)
+  for range in ranges { @period_faults += @pages.touch(range) }
+}
+
+// Ends a period, picks the threshold, and moves the pages that have reached it. Returns how many it
+// moved.
+pub fn Container.scan(edit self, now: Seconds) -> Size {
+  // The threshold is the lowest that the window's histogram allows.
+  claim if @threshold is some(chosen) {
+    faults_under(@window.reuses, chosen) <= @policy.fault_limit
+      and every lower in 1..chosen { faults_under(@window.reuses, lower) > @policy.fault_limit }
+  }
+
+  // A container that has run for a whole window only goes without one if none would do.
+  claim if @threshold is none and now - @started >= @policy.window {
+    every age in 1..=max_age { faults_under(@window.reuses, age) > @policy.fault_limit }
+  }
+
+  // No page is moved without a threshold, or on the strength of less than a whole window.
+  claim if @threshold is none or now - @started < @policy.window {
+    result == 0 and @pages.slow == old @pages.slow
+  }
+
+  @account_until(now)
+  @end_period()
+  has_whole_window = now - @started >= @policy.window
+  @threshold = if has_whole_window {
+    lowest_threshold(@window.reuses, @policy.fault_limit)
+  } else {
+    none
+  }
+
+  @pages.scan(@threshold)
+}
+
+pub fn Container.stop(edit self, now: Seconds) -> Summary {
+  @account_until(now)
+  @end_period()  // The faults since the last scan count too.
+  Summary {
+    name: @name,
+    pages: @pages.total,
+    lifetime: now - @started,
+    threshold: @threshold,
+    slow_pages: @pages.slow,
+    slow_page_seconds: @slow_page_seconds,
+    faults: @faults,
+    worst_window: @worst_window,
+  }
+}
+
+fn Container.end_period(edit self) {
+  @window.add(@pages.reuses(), @period_faults)
+  @worst_window = max(@worst_window, @window.faults)
+  @faults += @period_faults
+  @period_faults = 0
+}
+
+// This has to be called before the number of slow pages changes.
+fn Container.account_until(edit self, now: Seconds) {
+  require now >= @accounted_until
+
+  @slow_page_seconds += i128(@pages.slow) * (now - @accounted_until)
+  @accounted_until = now
+}

@@ -1,0 +1,107 @@
+// Replays a trace a line at a time.
+//
+// Scans happen at each multiple of the period. Those that are due run before a line takes effect,
+// so a scan only ever sees uses from before its own time.
+import ./container { Container, Summary }
+import ./events
+import ./pages { PageCount, Range }
+import ./policy { Policy, Seconds }
+
+// A line that's well formed, but doesn't fit with the lines before it.
+pub type Inconsistent =
+  | time_goes_back(previous: Seconds)
+  | bad_name
+  | already_running(name: Text)
+  | not_running(name: Text)
+  | no_such_page(page: Size, total: PageCount)
+
+pub fn Inconsistent.message(self) -> Text {
+  match self {
+    :time_goes_back(previous) => "the time is before the previous event's, which was {previous}"
+    :bad_name => "a name must be UTF-8, with no control characters"
+    :already_running(name) => "{name} is already running"
+    :not_running(name) => "{name} isn't running"
+    :no_such_page(page, total) => "there's no page {page}: the container's last is {total - 1}"
+  }
+}
+
+// `order` is the container's place among all that have started.
+type Running { order: Size, container: Container }
+type Stopped { order: Size, summary: Summary }
+
+pub type Replay {
+  policy: Policy,
+  first_time: Seconds? = none,
+  now: Seconds = 0,
+  running: Map<List<u8>, Running> = Map(),
+  stopped: List<Stopped> = [],
+  ranges: List<Range> = [],  // scratch space for one line
+}
+
+// The containers are in the order in which they started.
+pub data Outcome { duration: Seconds, containers: List<Summary> }
+
+pub fn Replay.new(policy: Policy) -> Replay { Replay { policy } }
+
+pub fn Replay.add_line(edit self, line: [u8]) {
+  event = events.parse(line) else return
+  @advance_to(event.time)
+  match event.action {
+    :start(total) => @start(event.name, total)
+    :touch(page_list) => @touch(event.name, page_list)
+    :stop => @stop(event.name)
+  }
+}
+
+// Stops the containers that are still running, at the time of the last event.
+pub fn Replay.finish(take self) -> Outcome {
+  for name in @running.keys() {
+    @stop(name) catch _ { panic("a running container can be stopped") }
+  }
+
+  @stopped.sort_by_int(stopped => stopped.order)
+  Outcome {
+    duration: @now - (@first_time else @now),
+    containers: @stopped.map(stopped => stopped.summary),
+  }
+}
+
+fn Replay.advance_to(edit self, time: Seconds) {
+  if time < @now { fail Inconsistent.time_goes_back(@now) }
+  if @first_time is none {
+    @first_time = time
+  } else {
+    for scan in @now / @policy.period + 1..=time / @policy.period { @scan(scan * @policy.period) }
+  }
+
+  @now = time
+}
+
+fn Replay.scan(edit self, time: Seconds) {
+  for _, edit running in @running { _ = running.container.scan(time) }
+}
+
+fn Replay.start(edit self, name: [u8], total: PageCount) {
+  text = name.utf8() else fail Inconsistent.bad_name
+  if text.chars.any(char => char.is_unsafe_to_print()) { fail Inconsistent.bad_name }
+  if @running.has(name) { fail Inconsistent.already_running(text) }
+
+  order = @running.size + @stopped.size
+  @running[name] = Running { order, container: Container.new(text, total, @now, @policy) }
+}
+
+fn Replay.touch(edit self, name: [u8], page_list: [u8]) {
+  events.parse_ranges(page_list, edit @ranges)
+  edit running = @running.get(name) else fail Inconsistent.not_running(name.utf8_lossy())
+  total = running.container.pages.total
+  for range in @ranges {
+    if range.last >= total { fail Inconsistent.no_such_page(range.last, total) }
+  }
+
+  running.container.touch(@now, @ranges)
+}
+
+fn Replay.stop(edit self, name: [u8]) {
+  var running = @running.swap_remove(name) else fail Inconsistent.not_running(name.utf8_lossy())
+  @stopped.push(Stopped { order: running.order, summary: running.container.stop(@now) })
+}

@@ -1,0 +1,34 @@
+const strict = Policy { period: 10, window: 20, fault_limit: 0 }
+
+fn replay(lines: [Str], policy: Policy = strict) -> Outcome {
+  var state = Replay.new(policy)
+  for line in lines { state.add_line(line) }
+  state.finish()
+}
+
+expect replay(["", "# nothing"]) == Outcome { duration: 0, containers: [] }
+
+test "a scan comes before a use at the same time" {
+  expect replay(["0 start a 2", "19 touch a 0", "21 stop a"]).containers[0].faults == 0
+  expect replay(["0 start a 2", "20 touch a 0", "21 stop a"]).containers[0].faults == 1
+}
+
+test "a name that's started again is a new container" {
+  outcome = replay(["100 start a 2", "100 start b 3", "130 stop a", "135 start a 4", "140 stop b"])
+  expect outcome.duration == 40
+  expect outcome.containers.map(
+    each => "{each.name} {each.pages} {each.lifetime} {each.slow_pages}"
+  ) == ["a 2 30 2", "b 3 40 3", "a 4 5 0"]
+}
+
+test "a line that doesn't fit the ones before it is refused" {
+  expect replay(["5 start a 2", "4 stop a"]) fails Inconsistent.time_goes_back(5)
+  expect replay(["0 start a 2", "1 start a 2"]) fails Inconsistent.already_running("a")
+  expect replay(["0 touch a 0"]) fails Inconsistent.not_running("a")
+  expect replay(["0 start a 2", "1 stop a", "1 stop a"]) fails Inconsistent.not_running("a")
+  expect replay(["0 start a 2", "1 touch a 0 1-2"]) fails Inconsistent.no_such_page(2, 2)
+  expect replay(["0 start a\u{1b}b 2"]) fails Inconsistent.bad_name
+
+  var state = Replay.new(strict)
+  expect state.add_line(concat(["0 start ", [u8(0xff)], " 2"])) fails Inconsistent.bad_name
+}

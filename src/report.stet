@@ -1,0 +1,84 @@
+// The report of memory saved against faults suffered.
+import printf
+import unicode
+import ./container { Summary }
+import ./policy { Policy, Seconds }
+import ./replay { Outcome }
+
+const page_bytes = 4096
+
+pub fn text(outcome: Outcome, policy: Policy) -> Text {
+  if outcome.containers.is_empty() { return "The trace has no containers.\n" }
+
+  var rows: List<List<Text>> = [
+    [
+      "container", "memory", "threshold", "slow at end", "mean saved", "share", "faults",
+      "worst window",
+    ],
+  ]
+
+  for summary in outcome.containers { rows.push(row(summary, policy)) }
+  alignments = List.filled_by(rows[0].size, i => if i == 0 { unicode.Align.left } else { :right })
+  "{unicode.format_table(rows, alignments)}\n{totals(outcome, policy)}"
+}
+
+fn row(summary: Summary, policy: Policy) -> List<Text> {
+  [
+    summary.name,
+    memory(summary.pages * page_bytes),
+    if summary.threshold is some(age) { time_span(age * policy.period) } else { "none" },
+    memory(summary.slow_pages * page_bytes),
+    mean_memory(summary.slow_page_seconds, summary.lifetime),
+    percent(summary.slow_page_seconds, page_seconds(summary)),
+    summary.faults.with_commas(),
+    summary.worst_window.with_commas(),
+  ]
+}
+
+fn totals(outcome: Outcome, policy: Policy) -> Text {
+  var saved: i128 = 0, held: i128 = 0, faults = 0, over_limit = 0
+  for summary in outcome.containers {
+    saved += summary.slow_page_seconds
+    held += page_seconds(summary)
+    faults += summary.faults
+    if summary.worst_window > policy.fault_limit { over_limit += 1 }
+  }
+
+  """
+    Saved: {mean_memory(saved, outcome.duration)} of {mean_memory(held, outcome.duration)} ({percent(saved, held)}), on average over {time_span(outcome.duration)}
+    Faults: {faults.with_commas()}
+    Containers that went over the limit of {policy.fault_limit.with_commas()} in {time_span(policy.window)}: {over_limit.with_commas()} of {outcome.containers.size.with_commas()}
+
+    """
+}
+
+fn page_seconds(summary: Summary) -> i128 { i128(summary.pages) * summary.lifetime }
+
+fn memory(bytes: Int) -> Text { printf.format_size(bytes, :binary) }
+
+// There's no mean over no time, so that's shown as a dash.
+fn mean_memory(total_page_seconds: i128, seconds: Seconds) -> Text {
+  if seconds == 0 { "-" } else { memory(Int(total_page_seconds * page_bytes / seconds)) }
+}
+
+// Rounds down, so that a saving is never overstated.
+fn percent(part: i128, whole: i128) -> Text {
+  if whole == 0 { return "-" }
+  tenths = Int(part * 1000 / whole)
+  "{tenths / 10}.{tenths % 10}%"
+}
+
+fn time_span(seconds: Seconds) -> Text {
+  var span = ""
+  for (count, unit) in [(seconds / 3600, "h"), (seconds / 60 % 60, "m"), (seconds % 60, "s")] {
+    if count > 0 { span.add("{count}{unit}") }
+  }
+
+  if span.is_empty() { "0s" } else { span }
+}
+
+expect [0, 59, 120, 3601, 90_060].map(seconds => time_span(seconds))
+  == ["0s", "59s", "2m", "1h1s", "25h1m"]
+
+expect percent(2, 3) == "66.6%" and percent(5, 5) == "100.0%" and percent(0, 0) == "-"
+expect mean_memory(3, 2) == "6.0 KiB" and mean_memory(0, 0) == "-"

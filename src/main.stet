@@ -6,7 +6,7 @@ import io
 import system
 import ./events
 import ./policy { Policy, Seconds }
-import ./replay { Outcome, Replay }
+import ./replay { Decision, Outcome, Replay }
 import ./report
 
 // Replays a trace of page accesses, learns how long each container's pages should sit idle before
@@ -16,6 +16,7 @@ data Options {
   fault_limit: Size,       // the most faults that a container should suffer in one window
   period: Span = 2m,       // the time between scans
   window: Span = 30m,      // how far back each decision looks
+  decisions: Bool,         // list the decisions as tab-separated lines, in place of the report
 } where window.seconds() % period.seconds() == 0, "--window must be a multiple of --period"
 
 Options is cli.Cli { trace as "TRACE" }
@@ -33,36 +34,47 @@ fn Options.policy(self) -> Policy {
 }
 
 type BadLine { number: Int, message: Text }
+type LostOutput { reason: io.Error }
 
-fn replay_trace(trace: cli.FileOrDash?, policy: Policy) -> Outcome {
-  var state = Replay.new(policy), number = 0
-  io.reader_or_stdin(trace?.path()).each_line(line => {
+fn replay_trace(options: Options, decided: fn(Decision) fails LostOutput) -> Outcome {
+  var state = Replay.new(options.policy()), number = 0
+  io.reader_or_stdin(options.trace?.path()).each_line(line => {
     number += 1
-    state.add_line(line) catch e {
-      message: Text = match e {
-        events.Malformed(problem) => problem.message
-        replay.Inconsistent(problem) => problem.message()
+    state.add_line(line, decided) catch e {
+      match e {
+        events.Malformed(problem) => fail BadLine { number, message: problem.message }
+        replay.Inconsistent(problem) => fail BadLine { number, message: problem.message() }
+        LostOutput(lost) => fail lost
       }
-
-      fail BadLine { number, message }
     }
   })
 
   state.finish()
 }
 
+fn print(text: Str) {
+  io.write_stdout(text) catch reason { fail LostOutput { reason } }
+}
+
+fn run(options: Options) {
+  policy = options.policy()
+  if options.decisions {
+    print(report.decisions_header)
+    _ = replay_trace(options, decision => print(report.decision_line(decision, policy)))
+  } else {
+    print(report.text(replay_trace(options, _ => {}), policy))
+  }
+}
+
 fn main() -> u8 {
   options = cli.read<Options>("coldtune") catch e { return cli.report(e) }
-  outcome = replay_trace(options.trace, options.policy()) catch e {
+  run(options) catch e {
     return match e {
       BadLine(bad) =>
         io.report(1, "coldtune: line {bad.number}: {system.unquoted_line(bad.message)}")
       io.Error(reason) => io.report(2, "coldtune: {reason}")
+      LostOutput(lost) => io.report(3, "coldtune: output was lost: {lost.reason}")
     }
-  }
-
-  io.write_stdout(report.text(outcome, options.policy())) catch e {
-    return io.report(3, "coldtune: output was lost: {e}")
   }
 
   0

@@ -1,5 +1,5 @@
 // These tests run the real main on a simulated machine.
-import server/scenarios { CommandResult, run_command }
+import server/scenarios { CommandResult, run_command, start_command }
 
 // Worked by hand, with scans every 10s, a window of 20s and no faults allowed:
 // - web: pages 2 and 3 move at 20. Page 2 faults at 25, so the threshold is 20s at 30 and 40. That
@@ -42,6 +42,28 @@ test "a trace from a file or from standard input" with scenarios {
     expect run_command("trace {small_options}") == expected
     expect run_command(small_options, input: small_trace) == expected
     expect run_command("- {small_options}", input: small_trace.replace("\n", "\r\n")) == expected
+  })
+}
+
+test "the decisions" with scenarios {
+  expected = """
+    time\tcontainer\tthreshold\tmoved\tfast\tslow
+    20\tweb\t10\t2\t2\t2
+    30\tweb\t20\t0\t3\t1
+    40\tweb\t20\t2\t1\t3
+
+    """
+
+  with_tool(() => {
+    expect run_command("trace --decisions {small_options}") == CommandResult { stdout: expected }
+  })
+}
+
+test "output that can't be written isn't a success" with scenarios {
+  with_tool(() => {
+    process = start_command("trace {small_options} {each("", "--decisions")}")
+    process.close_output()
+    expect process.wait_for_exit(1m) == 3
   })
 }
 

@@ -2,6 +2,7 @@
 //
 // Scans happen at each multiple of the period. Those that are due run before a line takes effect,
 // so a scan only ever sees uses from before its own time.
+import ./ages { Threshold }
 import ./container { Container, Summary }
 import ./events
 import ./pages { PageCount, Range }
@@ -25,8 +26,25 @@ pub fn Inconsistent.message(self) -> Text {
   }
 }
 
+// A scan that changed a container's threshold or moved some of its pages. `fast` and `slow` are the
+// pages in each tier afterward.
+pub data Decision {
+  time: Seconds,
+  name: Str,
+  threshold: Threshold?,
+  moved: Size,
+  fast: Size,
+  slow: Size,
+}
+
 // `order` is the container's place among all that have started.
-type Running { order: Size, container: Container }
+type Running {
+  order: Size,
+  container: Container,
+  moved: Size = 0,           // by the latest scan
+  is_changed: Bool = false,  // by the latest scan
+}
+
 type Stopped { order: Size, summary: Summary }
 
 pub type Replay {
@@ -43,9 +61,11 @@ pub data Outcome { duration: Seconds, containers: List<Summary> }
 
 pub fn Replay.new(policy: Policy) -> Replay { Replay { policy } }
 
-pub fn Replay.add_line(edit self, line: [u8]) {
+// Passes `decided` each decision that falls due, in order of time and then of the containers'
+// starts.
+pub fn Replay.add_line<E>(edit self, line: [u8], decided: fn(Decision) fails E) {
   event = events.parse(line) else return
-  @advance_to(event.time)
+  @advance_to(event.time, decided)
   match event.action {
     :start(total) => @start(event.name, total)
     :touch(page_list) => @touch(event.name, page_list)
@@ -66,19 +86,46 @@ pub fn Replay.finish(take self) -> Outcome {
   }
 }
 
-fn Replay.advance_to(edit self, time: Seconds) {
+fn Replay.advance_to<E>(edit self, time: Seconds, decided: fn(Decision) fails E) {
   if time < @now { fail Inconsistent.time_goes_back(@now) }
   if @first_time is none {
     @first_time = time
   } else {
-    for scan in @now / @policy.period + 1..=time / @policy.period { @scan(scan * @policy.period) }
+    for scan in @now / @policy.period + 1..=time / @policy.period {
+      @scan(scan * @policy.period, decided)
+    }
   }
 
   @now = time
 }
 
-fn Replay.scan(edit self, time: Seconds) {
-  for _, edit running in @running { _ = running.container.scan(time) }
+fn Replay.scan<E>(edit self, time: Seconds, decided: fn(Decision) fails E) {
+  for _, edit running in @running { running.scan(time) }
+
+  var decisions = List<(Size, Decision)>()
+  for _, running in @running {
+    if running.is_changed { decisions.push((running.order, running.decision(time))) }
+  }
+
+  decisions.sort_by_int(((order, _)) => order)
+  for (_, decision) in decisions { decided(decision) }
+}
+
+fn Running.scan(edit self, time: Seconds) {
+  previous = @container.threshold
+  @moved = @container.scan(time)
+  @is_changed = @moved > 0 or @container.threshold != previous
+}
+
+fn Running.decision(self, time: Seconds) -> Decision {
+  Decision {
+    time,
+    name: @container.name,
+    threshold: @container.threshold,
+    moved: @moved,
+    fast: @container.pages.fast(),
+    slow: @container.pages.slow,
+  }
 }
 
 fn Replay.start(edit self, name: [u8], total: PageCount) {

@@ -2,7 +2,10 @@ const strict = Policy { period: 10, window: 20, fault_limit: 0 }
 
 fn replay(lines: [Str], policy: Policy = strict) -> Outcome {
   var state = Replay.new(policy)
-  for line in lines { state.add_line(line) }
+  for line in lines {
+    state.add_line(line, _ => {})
+  }
+
   state.finish()
 }
 
@@ -30,5 +33,5 @@ test "a line that doesn't fit the ones before it is refused" {
   expect replay(["0 start a\u{1b}b 2"]) fails Inconsistent.bad_name
 
   var state = Replay.new(strict)
-  expect state.add_line(concat(["0 start ", [u8(0xff)], " 2"])) fails Inconsistent.bad_name
+  expect state.add_line(concat(["0 start ", [u8(0xff)], " 2"]), _ => {}) fails Inconsistent.bad_name
 }

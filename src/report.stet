@@ -1,11 +1,19 @@
-// The report of memory saved against faults suffered.
+// What the command prints: the report of memory saved against faults suffered, or the decisions.
 import printf
 import unicode
 import ./container { Summary }
 import ./policy { Policy, Seconds }
-import ./replay { Outcome }
+import ./replay { Decision, Outcome }
 
 const page_bytes = 4096
+
+pub const decisions_header = "time\tcontainer\tthreshold\tmoved\tfast\tslow\n"
+
+pub fn decision_line(decision: Decision, policy: Policy) -> Text {
+  Decision { time, name, threshold, moved, fast, slow } = decision
+  seconds = if threshold is some(age) { "{age * policy.period}" } else { "none" }
+  "{time}\t{name}\t{seconds}\t{moved}\t{fast}\t{slow}\n"
+}
 
 pub fn text(outcome: Outcome, policy: Policy) -> Text {
   if outcome.containers.is_empty() { return "The trace has no containers.\n" }

@@ -1,0 +1,186 @@
+// A slow model of the spec, and tests that compare whole replays with it. The model has no ages,
+// histograms or bit masks. It remembers when each page was used, and steps a second at a time.
+import random
+import ./policy { Policy }
+import ./replay { Replay }
+
+type Action = start(pages: Int) | touch(first: Int, last: Int) | stop
+type Event { time: Int, name: Text, action: Action }
+
+// What a replay produces, as lines that are easy to compare.
+type Results { decisions: List<(Int, Text)> = [], summaries: List<Text> = [] }
+
+// `idle` is how long the page had been idle at the latest scan before this use.
+type Use { time: Int, idle: Int }
+
+type Model {
+  name: Text,
+  started: Int,
+  last_used: List<Int>,
+  is_slow: List<Bool>,
+  stopped: Int? = none,
+  threshold: Int? = none,
+  uses: List<Use> = [],
+  fault_times: List<Int> = [],
+  slow_page_seconds: Int = 0,
+}
+
+fn Model.touch(edit self, now: Int, page: Int, policy: Policy) {
+  @uses.push(Use { time: now, idle: now - now % policy.period - @last_used[page] })
+  if @is_slow[page] { @fault_times.push(now) }
+  @is_slow[page] = false
+  @last_used[page] = now
+}
+
+fn Model.choose(self, now: Int, policy: Policy) -> Int? {
+  if now - @started < policy.window { return none }
+  recent = @uses.filter(use => use.time >= now - policy.window)
+  for periods in 1..=255 {
+    faults = recent.count(use => use.idle > periods * policy.period)
+    if faults <= policy.fault_limit { return periods }
+  }
+
+  none
+}
+
+fn Model.scan(edit self, now: Int, policy: Policy) -> Text? {
+  previous = replace(edit @threshold, @choose(now, policy))
+  var moved = 0
+  if @threshold is some(periods) {
+    for page, time in @last_used {
+      if now - time > periods * policy.period and not @is_slow[page] {
+        @is_slow[page] = true
+        moved += 1
+      }
+    }
+  }
+
+  if moved == 0 and @threshold == previous { return none }
+  fast = @is_slow.count(is_slow => not is_slow)
+  "{@name} {@threshold else -1} {moved} {fast} {@is_slow.count(is_slow => is_slow)}"
+}
+
+fn Model.summary(self, end: Int, policy: Policy) -> Text {
+  var worst = 0
+  for time in @fault_times {
+    from = time - time % policy.period
+    worst = max(worst, @fault_times.count(other => from <= other < from + policy.window))
+  }
+
+  "{@name} {@is_slow.size} {(@stopped else end) - @started} {@threshold else -1} "
+    + "{@is_slow.count(is_slow => is_slow)} {@slow_page_seconds} {@fault_times.size} {worst}"
+}
+
+fn modeled(events: [Event], policy: Policy) -> Results {
+  var results = Results {}, models = List<Model>(), now = events.first()?.time else 0
+  for event in events {
+    while now < event.time {
+      now += 1
+      for edit model in models {
+        if model.stopped is not none { continue }
+        model.slow_page_seconds += model.is_slow.count(is_slow => is_slow)
+        if now % policy.period == 0 and model.scan(now, policy) is some(line) {
+          results.decisions.push((now, line))
+        }
+      }
+    }
+
+    if event.action is :start(pages) {
+      (last_used, is_slow) = (List.filled(pages, now), List.filled(pages, false))
+      models.push(Model { name: event.name, started: now, last_used, is_slow })
+    }
+
+    edit model = models.last_where(each => each.name == event.name) else panic("it has started")
+    match event.action {
+      :start(_) => {}
+      :touch(first, last) => for page in first..=last { model.touch(now, page, policy) }
+      :stop => model.stopped = now
+    }
+  }
+
+  results.summaries = models.map(model => model.summary(now, policy))
+  results
+}
+
+fn replayed(events: [Event], policy: Policy) -> Results {
+  var results = Results {}, state = Replay.new(policy)
+  for event in events {
+    line = match event.action {
+      :start(pages) => "{event.time} start {event.name} {pages}"
+      :touch(first, last) => "{event.time} touch {event.name} {first}-{last}"
+      :stop => "{event.time} stop {event.name}"
+    }
+
+    state.add_line(line, made => {
+      text = "{made.name} {Int(made.threshold else -1)} {made.moved} {made.fast} {made.slow}"
+      results.decisions.push((made.time, text))
+    })
+  }
+
+  results.summaries = state.finish().containers.map(each => {
+    "{each.name} {each.pages} {each.lifetime} {Int(each.threshold else -1)} "
+      + "{each.slow_pages} {each.slow_page_seconds} {each.faults} {each.worst_window}"
+  })
+
+  results
+}
+
+// Makes a valid trace, with ties in time, restarts, and `long_gaps` silences of about the 255
+// periods at which ages stop growing.
+fn any_trace(seed: Int, policy: Policy, long_gaps: Int) -> List<Event> {
+  var rng = random.new(seed), events = List<Event>(), sizes = Map<Text, Int>()
+  var time = rng.below(2) * 1_798_761_600 + rng.below(7)
+  gaps_at = List.filled_by(long_gaps, _ => rng.below(60))
+  for step in 0..60 {
+    time += rng.below(2) * rng.below(2 * policy.period + 1)
+    if gaps_at.has(step) { time += rng.between(245, 275) * policy.period }
+
+    name = "c{rng.below(3)}"
+    if sizes.get(name) is some(pages) {
+      if rng.chance(0.05) {
+        _ = sizes.swap_remove(name)
+        events.push(Event { time, name, action: :stop })
+      } else {
+        first = rng.below(pages)
+        last = min(first + rng.below(2) * rng.below(pages), pages - 1)
+        events.push(Event { time, name, action: :touch(first, last) })
+      }
+    } else {
+      pages = if rng.chance(0.2) { rng.between(63, 70) } else { rng.between(1, 6) }
+      sizes[name] = pages
+      events.push(Event { time, name, action: :start(pages) })
+    }
+  }
+
+  events
+}
+
+type Few = Int where 1 <= it <= 4
+type Choices { period: Few, periods_per_window: Few, limit: Few }
+
+fn Choices.policy(self) -> Policy {
+  Policy { period: @period, window: @period * @periods_per_window, fault_limit: @limit - 1 }
+}
+
+test "a busy trace agrees with the model" (seed: u32, choices: Choices) {
+  events = any_trace(seed, choices.policy(), long_gaps: 0)
+  expect replayed(events, choices.policy()) == modeled(events, choices.policy())
+}
+
+test "a trace with long silences agrees with the model" (seed: u32, choices: Choices) {
+  events = any_trace(seed, choices.policy(), long_gaps: 2)
+  expect replayed(events, choices.policy()) == modeled(events, choices.policy())
+}
+
+test "decisions never use future accesses" (seed: u32, choices: Choices, cut: u8) {
+  policy = choices.policy()
+  events = any_trace(seed, policy, long_gaps: 0)
+  now = events[cut % events.size].time
+
+  // Another future, in which nothing at all is used from `now` on.
+  var other = events.filter(event => event.time < now)
+  other.push(Event { time: now + 50, name: "late", action: :start(1) })
+
+  expect replayed(events, policy).decisions.filter(((time, _)) => time <= now)
+    == replayed(other, policy).decisions.filter(((time, _)) => time <= now)
+}

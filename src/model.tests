@@ -184,3 +184,17 @@ test "decisions never use future accesses" (seed: u32, choices: Choices, cut: u8
   expect replayed(events, policy).decisions.filter(((time, _)) => time <= now)
     == replayed(other, policy).decisions.filter(((time, _)) => time <= now)
 }
+
+// The replay skips the end of a long silence, and the model doesn't.
+test "silences that end just as ages stop growing, or as a long window empties" {
+  policy = Policy { period: 1, window: each(2, 255, 260), fault_limit: 0 }
+  gap = each(254, 255, 256, 257, 260, 261, 262)
+  events: List<Event> = [
+    Event { time: 0, name: "a", action: :start(2) },
+    Event { time: 3, name: "a", action: :touch(0, 0) },
+    Event { time: 3 + gap, name: "a", action: :touch(0, 0) },
+    Event { time: 8 + gap, name: "a", action: :stop },
+  ]
+
+  expect replayed(events, policy) == modeled(events, policy)
+}

@@ -2,7 +2,7 @@
 //
 // Scans happen at each multiple of the period. Those that are due run before a line takes effect,
 // so a scan only ever sees uses from before its own time.
-import ./ages { Threshold }
+import ./ages { Threshold, max_age }
 import ./container { Container, Summary }
 import ./events
 import ./pages { PageCount, Range }
@@ -91,7 +91,11 @@ fn Replay.advance_to<E>(edit self, time: Seconds, decided: fn(Decision) fails E)
   if @first_time is none {
     @first_time = time
   } else {
-    for scan in @now / @policy.period + 1..=time / @policy.period {
+    // However long a silence is, it only needs scans until nothing more can change. By then every
+    // age has stopped growing, and the last use has left the window.
+    latest = @now / @policy.period
+    settled = latest + max(max_age, @policy.periods_per_window()) + 1
+    for scan in latest + 1..=min(time / @policy.period, settled) {
       @scan(scan * @policy.period, decided)
     }
   }

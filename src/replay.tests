@@ -35,3 +35,12 @@ test "a line that doesn't fit the ones before it is refused" {
   var state = Replay.new(strict)
   expect state.add_line(concat(["0 start ", [u8(0xff)], " 2"]), _ => {}) fails Inconsistent.bad_name
 }
+
+test "the largest times, with the longest silence between them" {
+  end = 1 << 56
+  [summary] = replay(["0 start a 1000", "{end - 10} touch a 0", "{end} stop a"]).containers
+    else panic("there's one container")
+
+  expect summary.slow_page_seconds == i128(1000) * (end - 20) - 10
+  expect summary.faults == 1 and summary.threshold is none
+}

@@ -4,6 +4,7 @@
 // into ages. Pages are kept in blocks of 64, so that one word has a bit for each and one vector has
 // their ages. A page takes ten bits in all.
 import masks
+import parallel
 import ./ages { Histogram, Threshold, empty_histogram }
 
 // This is as many items as a List can hold, and far more than will fit in memory.
@@ -15,6 +16,7 @@ pub type PageCount = Int where 1 <= it <= max_pages
 pub data Range { first: Size, last: Size } where first <= last
 
 const block_size = 64
+const part_size = 8192  // The blocks that one core scans at a time.
 const all_pages = u64.max_value()
 
 type BlockAges = [u8; block_size]
@@ -76,14 +78,55 @@ fn BlockBits.touch(edit self, mask: u64) -> Int {
 }
 
 // Returns how old the pages were that have been used since the last scan. Each counts once.
-pub fn Pages.reuses(self) -> Histogram { count_reuses(@ages, @bits) }
+pub fn Pages.reuses(self) -> Histogram {
+  if @bits.size <= part_size { return count_reuses(@ages, @bits) }
+
+  parallel.fold(
+    @bits.size.ceil_div(part_size),
+    16,
+    empty_histogram,
+    (edit sum, part) => {
+      (from, to) = (part * part_size, min((part + 1) * part_size, @bits.size))
+      add_counts(edit sum, count_reuses(@ages[from..to], @bits[from..to]))
+    },
+    (edit sum, take later) => add_counts(edit sum, later),
+  )
+}
+
+fn add_counts(edit sum: Histogram, more: Histogram) {
+  for age, count in more { sum[age] += count }
+}
 
 // Ends a period. It updates the ages, and moves each fast page that has reached the threshold.
 // Returns how many it moved.
 pub fn Pages.scan(edit self, threshold: Threshold?) -> Size {
-  moved = age_and_move(edit @ages, edit @bits, threshold)
+  moved = if @bits.size <= part_size {
+    age_and_move(edit @ages, edit @bits, threshold)
+  } else {
+    age_and_move_in_parts(edit @ages, edit @bits, threshold)
+  }
+
   @slow += moved
   moved
+}
+
+fn age_and_move_in_parts(
+  edit block_ages: [BlockAges],
+  edit bits: [BlockBits],
+  threshold: Threshold?,
+) -> Size {
+  require block_ages.size == bits.size
+
+  var moved = List<Size>.filled(bits.size.ceil_div(part_size), 0)
+  parallel.each_index(moved.size, part => {
+    moved[part] = age_and_move(
+      edit block_ages.chunk_up_to(part, part_size),
+      edit bits.chunk_up_to(part, part_size),
+      threshold,
+    )
+  })
+
+  moved.sum()
 }
 
 simd fn count_reuses(block_ages: [BlockAges], bits: [BlockBits]) -> Histogram {

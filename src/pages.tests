@@ -97,3 +97,19 @@ test "an age stops at 255, and doesn't wrap" {
   pair.scan(255)
   expect pair.real.slow == 2
 }
+
+test "pages that are scanned in several parts" {
+  part = part_size * block_size
+  total = 2 * part + each(0, 1, 70)
+  var pages = Pages.new(total)
+  expect pages.reuses()[0] == total
+  expect pages.scan(1) == 0
+  expect pages.touch(Range { first: part - 3, last: part + 1 }) == 0
+  expect pages.scan(none) == 0
+  expect pages.scan(2) == total - 5
+
+  expect pages.touch(Range { first: 1, last: total - 1 }) == total - 6
+  reuses = pages.reuses()
+  expect reuses[1] == 5 and reuses[2] == total - 6 and reuses.sum() == total - 1
+  expect pages.slow == 1
+}

@@ -51,7 +51,8 @@ pub type Replay {
   policy: Policy,
   first_time: Seconds? = none,
   now: Seconds = 0,
-  running: Map<List<u8>, Running> = Map(),
+  running: List<Running> = [],          // in no particular order
+  places: Map<List<u8>, Size> = Map(),  // each name's index in `running`
   stopped: List<Stopped> = [],
   ranges: List<Range> = [],  // scratch space for one line
 }
@@ -75,9 +76,7 @@ pub fn Replay.add_line<E>(edit self, line: [u8], decided: fn(Decision) fails E) 
 
 // Stops the containers that are still running, at the time of the last event.
 pub fn Replay.finish(take self) -> Outcome {
-  for name in @running.keys() {
-    @stop(name) catch _ { panic("a running container can be stopped") }
-  }
+  while @running.pop() is some(running) { @retire(running) }
 
   @stopped.sort_by_int(stopped => stopped.order)
   Outcome {
@@ -104,10 +103,10 @@ fn Replay.advance_to<E>(edit self, time: Seconds, decided: fn(Decision) fails E)
 }
 
 fn Replay.scan<E>(edit self, time: Seconds, decided: fn(Decision) fails E) {
-  for _, edit running in @running { running.scan(time) }
+  @running.parallel_each((_, edit running) => running.scan(time))
 
   var decisions = List<(Size, Decision)>()
-  for _, running in @running {
+  for running in @running {
     if running.is_changed { decisions.push((running.order, running.decision(time))) }
   }
 
@@ -135,15 +134,16 @@ fn Running.decision(self, time: Seconds) -> Decision {
 fn Replay.start(edit self, name: [u8], total: PageCount) {
   text = name.utf8() else fail Inconsistent.bad_name
   if text.chars.any(char => char.is_unsafe_to_print()) { fail Inconsistent.bad_name }
-  if @running.has(name) { fail Inconsistent.already_running(text) }
+  if @places.has(name) { fail Inconsistent.already_running(text) }
 
   order = @running.size + @stopped.size
-  @running[name] = Running { order, container: Container.new(text, total, @now, @policy) }
+  @places[name] = @running.size
+  @running.push(Running { order, container: Container.new(text, total, @now, @policy) })
 }
 
 fn Replay.touch(edit self, name: [u8], page_list: [u8]) {
   events.parse_ranges(page_list, edit @ranges)
-  edit running = @running.get(name) else fail Inconsistent.not_running(name.utf8_lossy())
+  edit running = @running[@place_of(name)]
   total = running.container.pages.total
   for range in @ranges {
     if range.last >= total { fail Inconsistent.no_such_page(range.last, total) }
@@ -153,6 +153,17 @@ fn Replay.touch(edit self, name: [u8], page_list: [u8]) {
 }
 
 fn Replay.stop(edit self, name: [u8]) {
-  var running = @running.swap_remove(name) else fail Inconsistent.not_running(name.utf8_lossy())
+  place = @place_of(name)
+  _ = @places.swap_remove(name)
+  running = @running.swap_remove(place)
+  if @running.get(place) is some(moved) { @places[moved.container.name.bytes] = place }
+  @retire(running)
+}
+
+fn Replay.place_of(self, name: [u8]) -> Size {
+  @places.get(name) else fail Inconsistent.not_running(name.utf8_lossy())
+}
+
+fn Replay.retire(edit self, take running: Running) {
   @stopped.push(Stopped { order: running.order, summary: running.container.stop(@now) })
 }

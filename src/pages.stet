@@ -16,7 +16,8 @@ pub type PageCount = Int where 1 <= it <= max_pages
 pub data Range { first: Size, last: Size } where first <= last
 
 const block_size = 64
-const part_size = 8192  // The blocks that one core scans at a time.
+const part_size = 8192         // The blocks that one core scans at a time.
+const prefetch_distance = 128  // in blocks
 const all_pages = u64.max_value()
 
 type BlockAges = [u8; block_size]
@@ -134,6 +135,10 @@ simd fn count_reuses(block_ages: [BlockAges], bits: [BlockBits]) -> Histogram {
 
   var reuses = empty_histogram
   for block in 0..bits.size {
+    // Only used blocks have their ages read, which is too irregular for the processor to foresee.
+    ahead = block + prefetch_distance
+    if ahead < bits.size and bits[ahead].used != 0 { block_ages.prefetch(ahead) }
+
     // Neighbors tend to be equally old, so this takes one step for each age and not for each page.
     var left = bits[block].used
     while left != 0 {

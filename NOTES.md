@@ -14,3 +14,16 @@
 5. Each container's fast and slow pages always add up to its total.
 6. The report is honest: each use of a slow page is one fault, and memory counts as saved only while it's slow.
 7. A damaged trace is refused, with its line number, and never gets a report.
+
+## Other rules
+- Scans happen at each multiple of the period on the trace's clock. An event at the very time of a scan comes after it.
+- A threshold is from 1 to 255 periods. It's never 0, which would move pages that are in use.
+- Exactly as many faults as the limit still meets it.
+- Starting a container counts as a use of all its pages, and its size never changes.
+- The trace ends at its last event, and containers that are still running stop then.
+- A name can be started again once it has stopped. That's a new container, with its own row and no history.
+- Rows, and the decisions of one scan, are in the order in which the containers started.
+- The worst window is counted over whole periods, and the unfinished one at the end.
+- The `Saved:` line averages over the whole trace, so it needn't be the sum of the rows. Shares round down, and an average over no time is shown as `-`.
+- A name is any word of UTF-8 without control characters. Times go up to 2^56, and a container's pages up to 2^48 or as many as fit in memory.
+- `--decisions` prints as it goes, so a damaged trace leaves the earlier decisions in the output, and exits with 1.

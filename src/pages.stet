@@ -101,6 +101,9 @@ fn add_counts(edit sum: Histogram, more: Histogram) {
 // Ends a period. It updates the ages, and moves each fast page that has reached the threshold.
 // Returns how many it moved.
 pub fn Pages.scan(edit self, threshold: Threshold?) -> Size {
+  claim if threshold is none { result == 0 }
+  claim @slow == old @slow + result and @total == old @total
+
   moved = if @bits.size <= part_size {
     age_and_move(edit @ages, edit @bits, threshold)
   } else {
@@ -117,6 +120,7 @@ fn age_and_move_in_parts(
   threshold: Threshold?,
 ) -> Size {
   require block_ages.size == bits.size
+  claim if threshold is none { result == 0 }
 
   var moved = List<Size>.filled(bits.size.ceil_div(part_size), 0)
   parallel.each_index(moved.size, part => {
@@ -159,6 +163,7 @@ simd fn age_and_move(
   threshold: Threshold?,
 ) -> Size {
   require block_ages.size == bits.size
+  claim if threshold is none { result == 0 }
 
   (cold_age, movable) = if threshold is some(age) { (u8(age), all_pages) } else { (u8(0), u64(0)) }
   var moved = 0

@@ -52,18 +52,18 @@ pub fn Container.touch(edit self, now: Seconds, ranges: [Range]) {
 // moved.
 pub fn Container.scan(edit self, now: Seconds) -> Size {
   // The threshold is the lowest that the window's histogram allows.
-  claim if @threshold is some(chosen) {
+  tested claim if @threshold is some(chosen) {
     faults_under(@window.reuses, chosen) <= @policy.fault_limit
       and every lower in 1..chosen { faults_under(@window.reuses, lower) > @policy.fault_limit }
   }
 
   // A container that has run for a whole window only goes without one if none would do.
-  claim if @threshold is none and now - @started >= @policy.window {
+  tested claim if @threshold is none and now - @started >= @policy.window {
     every age in 1..=max_age { faults_under(@window.reuses, age) > @policy.fault_limit }
   }
 
   // No page is moved without a threshold, or on the strength of less than a whole window.
-  claim if @threshold is none or now - @started < @policy.window {
+  tested claim if @threshold is none or now - @started < @policy.window {
     result == 0 and @pages.slow == old @pages.slow
   }
 
@@ -95,7 +95,7 @@ pub fn Container.stop(edit self, now: Seconds) -> Summary {
 }
 
 fn Container.end_period(edit self) {
-  @window.add(@pages.reuses(), @period_faults)
+  @window.add(@pages.reuses, @period_faults)
   @worst_window = max(@worst_window, @window.faults)
   @faults += @period_faults
   @period_faults = 0

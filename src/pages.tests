@@ -4,18 +4,20 @@ import random
 type PlainPage { age: Int = 0, is_used: Bool = true, is_slow: Bool = false }
 
 // Runs the real pages and the plain ones side by side, and compares them after each step.
-type Pair { real: Pages, plain: List<PlainPage> }
+// `reuses` has the ages of the plain pages that were used since the last scan.
+type Pair { real: Pages, plain: List<PlainPage>, reuses: List<Int> }
 
 fn Pair.new(total: PageCount) -> Pair {
-  Pair { real: Pages.new(total), plain: List.filled(total, PlainPage {}) }
+  reuses = List.filled_by(256, age => if age == 0 { Int(total) } else { 0 })
+  Pair { real: Pages.new(total), plain: List.filled(total, PlainPage {}), reuses }
 }
 
 fn Pair.touch(edit self, first: Size, last: Size) {
   var faults = 0
   for edit page in @plain[first..last + 1] {
     if page.is_slow { faults += 1 }
-    page.is_slow = false
-    page.is_used = true
+    if not page.is_used { @reuses[page.age] += 1 }
+    page = PlainPage {}
   }
 
   expect @real.touch(Range { first, last }) == faults
@@ -23,9 +25,8 @@ fn Pair.touch(edit self, first: Size, last: Size) {
 }
 
 fn Pair.scan(edit self, threshold: Threshold?) {
-  var reuses = [0; 256], moved = 0
+  var moved = 0
   for edit page in @plain {
-    if page.is_used { reuses[page.age] += 1 }
     page.age = if page.is_used { 0 } else { min(page.age + 1, 255) }
     page.is_used = false
     if threshold is some(age) and page.age >= age and not page.is_slow {
@@ -34,8 +35,8 @@ fn Pair.scan(edit self, threshold: Threshold?) {
     }
   }
 
-  counted = @real.reuses()
-  for age in 0..256 { expect counted[age] == reuses[age] }
+  for age in 0..256 { expect @real.reuses[age] == @reuses[age] }
+  @reuses.fill(0)
   expect @real.scan(threshold) == moved
   @compare()
 }
@@ -43,10 +44,24 @@ fn Pair.scan(edit self, threshold: Threshold?) {
 fn Pair.compare(self) {
   expect @real.slow == @plain.count(page => page.is_slow)
   expect @real.fast() == @plain.count(page => not page.is_slow)
-  for i, page in @plain {
-    expect @real.ages[i / 64][i % 64] == page.age
-    expect ((@real.bits[i / 64].slow >> (i % 64)) & 1 == 1) == page.is_slow
+  expect @real.look() == @plain
+}
+
+// What each page would be if it caught up now. This works on copies, so that the real pages can
+// still fall behind.
+fn Pages.look(self) -> List<PlainPage> {
+  var seen = List<PlainPage>()
+  for block in @blocks {
+    var idle = copy block
+    idle.catch_up(@scans)
+    for k in 0..block_size {
+      (is_used, is_slow) = ((idle.used >> k) & 1 == 1, (idle.slow >> k) & 1 == 1)
+      seen.push(PlainPage { age: idle.ages[k], is_used, is_slow })
+    }
   }
+
+  seen.truncate(@total)
+  seen
 }
 
 type LowThreshold = Int where 1 <= it <= 4
@@ -93,23 +108,33 @@ test "an age stops at 255, and doesn't wrap" {
   var pair = Pair.new(3)
   for _ in 0..300 { pair.scan(none) }
   pair.touch(1, 1)
-  expect pair.real.reuses()[255] == 1
+  expect pair.real.reuses[255] == 1
   pair.scan(255)
   expect pair.real.slow == 2
 }
 
-test "pages that are scanned in several parts" {
-  part = part_size * block_size
+test "pages that stop aging together stay in their own tiers" {
+  var pair = Pair.new(3)
+  for _ in 0..2 { pair.scan(1) }
+  pair.touch(1, 1)
+  for _ in 0..each(254, 255, 256, 257, 600) { pair.scan(none) }
+  pair.touch(2, 2)
+  pair.scan(each(254, 255))
+  pair.touch(0, 2)
+}
+
+test "a million pages" {
+  part = 1 << 19
   total = 2 * part + each(0, 1, 70)
   var pages = Pages.new(total)
-  expect pages.reuses()[0] == total
+  expect pages.reuses[0] == total
   expect pages.scan(1) == 0
   expect pages.touch(Range { first: part - 3, last: part + 1 }) == 0
   expect pages.scan(none) == 0
   expect pages.scan(2) == total - 5
 
   expect pages.touch(Range { first: 1, last: total - 1 }) == total - 6
-  reuses = pages.reuses()
+  reuses = pages.reuses
   expect reuses[1] == 5 and reuses[2] == total - 6 and reuses.sum() == total - 1
   expect pages.slow == 1
 }

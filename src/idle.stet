@@ -38,33 +38,43 @@ pub inline fn places_before(end: Int) -> u64 {
   if end == 64 { all_places } else { (u64(1) << end) - 1 }
 }
 
-// This has no branches, since whether a group has missed any scans is hard to predict.
+// Applies the scans that it has missed. That's often none, but too irregularly to be worth a test.
 pub inline fn Idle.catch_up(edit self, scans: Scans) {
   require n <= 64
 
   missed = scans.count - @scan_count
-  slow_from = scans.slow_after - missed  // as an age before those scans
   (row, used) = (@ages, @used)
 
-  // The first scan only sets a used place's age to 0, so it ends up one period behind the others.
-  (growth, growth_if_used) = (u8(min(missed, max_age)), u8((missed - 1).clamp(0, max_age)))
+  // The first scan leaves a used place's age at 0, so it ends up one period behind the others.
+  growth = [u8(min(missed, max_age)); n]
+  growth_if_used = u8((missed - 1).clamp(0, max_age))
   var grown = row
+  for k in 0..n { grown[k] = row[k].saturating_add(growth[k]) }
   for k in 0..n {
-    grown[k] = if (used >> k) & 1 == 1 { growth_if_used } else { row[k].saturating_add(growth) }
+    grown[k] = if (used >> k) & 1 == 1 { growth_if_used } else { grown[k] }
   }
 
-  lowest = u8(slow_from.clamp(0, max_age))
-  var cold: u64 = 0
-  for k in 0..n {
-    cold |= if row[k] >= lowest { u64(1) << k } else { 0 }
+  if scans.slow_after <= max_age {
+    @slow = at_least(grown, u8(scans.slow_after))
+  } else if scans.slow_after - missed <= max_age {
+    // Ages that have stopped growing can't say which pages are slow, but those from before can.
+    slow_from = scans.slow_after - missed
+    @slow |= at_least(row, u8(max(slow_from, 0)))
+      & (if slow_from == 0 { ~used } else { all_places })
   }
-
-  spared = (used & all_if(slow_from == 0)) | all_if(slow_from > max_age)
 
   @ages = grown
-  @used = used & all_if(missed == 0)
-  @slow |= cold & ~spared
+  @used = if missed == 0 { used } else { 0 }
   @scan_count = scans.count
 }
 
-inline fn all_if(condition: Bool) -> u64 { u64.wrap(-Int(condition)) }
+inline fn at_least<n>(ages: [u8; n], lowest: u8) -> u64 {
+  require n <= 64
+
+  var mask: u64 = 0
+  for k in 0..n {
+    mask |= if ages[k] >= lowest { u64(1) << k } else { 0 }
+  }
+
+  mask
+}

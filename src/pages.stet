@@ -2,9 +2,14 @@
 //
 // A scan doesn't visit the pages. It works on a count of the pages of each age, and their own ages
 // catch up when they're next used.
+//
+// The pages are divided into equal cells, and a table says where each cell's ages are. Most are in
+// a stretch of runs, which covers one or more whole cells. A stretch is split when it fills up, and
+// a single cell that's too varied for one is spread into blocks, with a byte for each page.
 import ./ages { Histogram, Threshold, empty_histogram, max_age }
 import ./blocks { Block, block_size }
-import ./idle { Scans, all_places, places_before }
+import ./idle { Scans, places_before }
+import ./runs { Offset, Runs, zone_size }
 
 // This is as many items as a List can hold, and far more than will fit in memory.
 pub const max_pages = 1 << 48
@@ -14,6 +19,15 @@ pub type PageCount = Int where 1 <= it <= max_pages
 // The pages from `first` to `last`, including both.
 pub data Range { first: Size, last: Size } where first <= last
 
+// A cell has 2 to this power of pages, which is at least a block.
+type CellBits = Int where 6 <= it <= 12
+
+// A container has up to this many cells, unless they're as large as they can be.
+const usual_cells = 2048
+
+// Twice the index of a cell's stretch, or one more than twice the number of a cell that was spread.
+type Place = u32
+
 pub type Pages {
   pub readonly total: PageCount,
   pub readonly slow: Size = 0,
@@ -22,16 +36,29 @@ pub type Pages {
   pub readonly reuses: Histogram,
   census: Histogram,  // how old all the pages were at the last scan
   scans: Scans = Scans.new(),
-  blocks: List<Block>,
+  cell_bits: CellBits,
+  places: List<Place>,
+  stretches: List<Runs>,
+  spare_stretches: List<Place> = [],
+  blocks: List<Block> = [],  // those of each cell that was spread, in the order of that happening
 } where slow <= total
 
 // All pages start in fast memory, and count as just used.
 pub fn Pages.new(total: PageCount) -> Pages {
   var newborn = empty_histogram
   newborn[0] = total
-  block = Block { ages: [0; block_size], used: all_places, slow: 0, scan_count: 0 }
-  blocks = List.filled(total.ceil_div(block_size), block)
-  Pages { total, reuses: newborn, census: newborn, blocks }
+  cell_bits = ((total - 1) / usual_cells).bit_width().clamp(6, 12)
+  stretches = List.filled_by(
+    total.ceil_div(zone_size),
+    zone => Runs.new(Offset(min(total - zone * zone_size, zone_size))),
+  )
+
+  places = List.filled_by(
+    ((total - 1) >> cell_bits) + 1,
+    cell => Place(2 * ((cell << cell_bits) / zone_size)),
+  )
+
+  Pages { total, reuses: newborn, census: newborn, cell_bits, places, stretches }
 }
 
 pub fn Pages.fast(self) -> Size {
@@ -44,17 +71,89 @@ pub fn Pages.fast(self) -> Size {
 pub simd fn Pages.touch(edit self, range: Range) -> Size {
   require range.last < @total
 
-  var faults = 0
-  for block in range.first / block_size..=range.last / block_size {
-    start = block * block_size
-    mask = places_before(min(range.last + 1 - start, block_size))
-      & ~places_before(max(range.first - start, 0))
+  var faults = 0, at = range.first
+  while at <= range.last {
+    place = @places[at >> @cell_bits]
+    if place % 2 == 1 {
+      end = min((at | (block_size - 1)) + 1, range.last + 1)
+      mask = places_before(end - at) <<% (at % block_size)
+      faults += blocks.touch(edit @blocks[@block_of(place, at)], mask, @scans, edit @reuses)
+      at = end
+      continue
+    }
 
-    faults += blocks.touch(edit @blocks[block], mask, @scans, edit @reuses)
+    edit stretch = @stretches[place / 2]
+    zone = at - at % zone_size
+    (from, to) = (Offset(at - zone), Offset(min(range.last + 1 - zone, Int(stretch.end()))))
+    is_whole = to == stretch.end()
+    faults += stretch.touch(from, to, @scans, edit @reuses)
+    if stretch.is_full() {
+      @make_room(place, zone)
+    } else if is_whole and at > max(range.first, zone) {
+      @join_to_previous(place, zone)
+    }
+
+    at = zone + to
   }
 
   @slow -= faults
   faults
+}
+
+// Returns the index of a page's block, given the place of its cell.
+inline fn Pages.block_of(self, place: Place, page: Size) -> Size {
+  ((Int(place / 2) << @cell_bits) + (page & ((1 << @cell_bits) - 1))) / block_size
+}
+
+// Records that the cells which have the pages in `from..to` are now at `place`.
+inline fn Pages.assign(edit self, from: Size, to: Size, place: Place) {
+  @places[from >> @cell_bits..((to - 1) >> @cell_bits) + 1].fill(place)
+}
+
+// Drops a stretch that was all used, along with the page before it, whose run can take its pages.
+// Otherwise busy memory would end up in many stretches that are nearly empty.
+inline fn Pages.join_to_previous(edit self, place: Place, zone: Size) {
+  (start, end) = (@stretches[place / 2].start(), @stretches[place / 2].end())
+  previous = @places[(zone + start - 1) >> @cell_bits]
+  if previous % 2 == 1 { return }
+
+  @stretches[previous / 2].extend(end)
+  @assign(zone + start, zone + end, previous)
+  @spare_stretches.push(place)
+}
+
+// Sees that a stretch isn't full.
+simd fn Pages.make_room(edit self, place: Place, zone: Size) {
+  edit stretch = @stretches[place / 2]
+  stretch.join_alike()
+  if not stretch.is_full() { return }
+
+  cell_size = 1 << @cell_bits
+  (start, end) = (Int(stretch.start()), Int(stretch.end()))
+  if end - start <= cell_size { return @spread(place, zone) }
+
+  // It's cut between the two cells that are nearest to its middle run.
+  nearest = (stretch.middle() + cell_size / 2) & -cell_size
+  cut = nearest.clamp(start + cell_size, (end - 1) & -cell_size)
+  rest = stretch.split_off(Offset(cut))
+  other = @spare_stretches.pop() else Place(2 * @stretches.size)
+  if other / 2 == @stretches.size { @stretches.push(rest) } else { @stretches[other / 2] = rest }
+  @assign(zone + cut, zone + end, other)
+
+  if @stretches[place / 2].is_full() { @make_room(place, zone) }
+  if rest.is_full() { @make_room(other, zone) }
+}
+
+// Replaces a stretch of one cell with blocks. They stay, however alike their pages become.
+fn Pages.spread(edit self, place: Place, zone: Size) {
+  stretch = @stretches[place / 2]
+  (start, cell_size) = (Int(stretch.start()), 1 << @cell_bits)
+  @places[(zone + start) >> @cell_bits] = Place(2 * (@blocks.size * block_size / cell_size) + 1)
+  for block in 0..cell_size / block_size {
+    @blocks.push(stretch.spread<block_size>(start + block * block_size))
+  }
+
+  @spare_stretches.push(place)
 }
 
 // Ends a period. It updates the ages, and moves each fast page that has reached the threshold.

@@ -13,6 +13,12 @@ fn Pair.new(total: PageCount) -> Pair {
 }
 
 fn Pair.touch(edit self, first: Size, last: Size) {
+  @touch_quickly(first, last)
+  @compare()
+}
+
+// This leaves the pages themselves to be compared at the next scan.
+fn Pair.touch_quickly(edit self, first: Size, last: Size) {
   var faults = 0
   for edit page in @plain[first..last + 1] {
     if page.is_slow { faults += 1 }
@@ -21,7 +27,6 @@ fn Pair.touch(edit self, first: Size, last: Size) {
   }
 
   expect @real.touch(Range { first, last }) == faults
-  @compare()
 }
 
 fn Pair.scan(edit self, threshold: Threshold?) {
@@ -51,8 +56,14 @@ fn Pair.compare(self) {
 // still fall behind.
 fn Pages.look(self) -> List<PlainPage> {
   var seen = List<PlainPage>()
-  for block in @blocks {
-    var idle = copy block
+  for first in 0..@total by block_size {
+    place = @places[first >> @cell_bits]
+    var idle = if place % 2 == 1 {
+      copy @blocks[@block_of(place, first)]
+    } else {
+      @stretches[place / 2].spread<block_size>(first % zone_size)
+    }
+
     idle.catch_up(@scans)
     for k in 0..block_size {
       (is_used, is_slow) = ((idle.used >> k) & 1 == 1, (idle.slow >> k) & 1 == 1)
@@ -137,4 +148,44 @@ test "a million pages" {
   reuses = pages.reuses
   expect reuses[1] == 5 and reuses[2] == total - 6 and reuses.sum() == total - 1
   expect pages.slow == 1
+}
+
+// The touches crowd around one page, so stretches there are split, spread and joined.
+fn crowd(total: PageCount, seed: Int, scans: Size) -> Pair {
+  var pair = Pair.new(total), rng = random.new(seed)
+  center = if total > zone_size { zone_size } else { rng.below(total) }
+  for _ in 0..scans {
+    reach = 1 << rng.between(4, 11)
+    for _ in 0..rng.below(120) {
+      first = (center + rng.between(-reach, reach)).clamp(0, total - 1)
+      more = if rng.chance(0.05) { rng.below(reach) } else { rng.below(2) }
+      pair.touch_quickly(first, min(first + more, total - 1))
+    }
+
+    pair.scan(Threshold.of(rng.below(5)))
+  }
+
+  pair
+}
+
+test "crowded pages agree with the plain version" (seed: u32, last_page: u8) {
+  _ = crowd(Int(last_page) * 5 + 1, seed, scans: 12)
+}
+
+test "crowded pages around the end of a zone, in cells of one block and of several" {
+  set_time_limit(120s)
+  pair = crowd(each(zone_size + 1000, 5 * zone_size + 1), seed: 3, scans: 12)
+  expect not pair.real.blocks.is_empty()
+  expect pair.real.stretches.size > pair.real.total.ceil_div(zone_size)
+}
+
+test "stretches that are all used together become one again" {
+  var pair = Pair.new(4000)
+  pair.scan(none)
+  for page in 0..4000 by 20 { pair.touch_quickly(page, page) }
+  pair.scan(1)
+  expect pair.real.stretches.size - pair.real.spare_stretches.size > 10
+
+  pair.touch(0, 3999)
+  expect pair.real.stretches.size - pair.real.spare_stretches.size == 1
 }

@@ -52,11 +52,11 @@ fn parse_action(verb: [u8], rest: [u8]) -> Action fails Malformed {
   :start(PageCount.of(number) else fail :page_count)
 }
 
-// Replaces `ranges` with those of a touch, so that one list can serve every line.
+// Adds the ranges of a touch to `ranges`, so that one list can serve every line.
 pub fn parse_ranges(page_list: [u8], edit ranges: List<Range>) fails Malformed {
   claim never panics
 
-  ranges.clear()
+  size_before = ranges.size
   var rest = page_list
   loop {
     (word, after_word) = next_word(rest)
@@ -65,7 +65,7 @@ pub fn parse_ranges(page_list: [u8], edit ranges: List<Range>) fails Malformed {
     rest = after_word
   }
 
-  if ranges.is_empty() { fail :pages }
+  if ranges.size == size_before { fail :pages }
 }
 
 // Returns the first word, which is empty if there's none, and what follows it.

@@ -1,12 +1,12 @@
 // Writes what was parsed in a standard form.
 fn read(line: Str) -> Text {
-  var ranges: List<Range> = [Range { first: 9, last: 9 }]  // as an earlier line might leave it
+  var ranges: List<Range> = [Range { first: 9, last: 9 }]  // from an earlier line
   event = parse(line) else return "nothing"
   action = match event.action {
     :start(pages) => "start {pages}"
     :touch(page_list) => {
       parse_ranges(page_list, edit ranges)
-      ranges.map(range => "{range.first}..{range.last}").join(",")
+      ranges[1..].map(range => "{range.first}..{range.last}").join(",")
     }
     :stop => "stop"
   }

@@ -1,12 +1,13 @@
 // coldtune [TRACE] --fault-limit N
 //
-// Reads the command line and the trace, and prints the report. No other module uses a port.
+// Reads the command line, and prints the report. The only other module that uses a port is input.
 import cli
 import io
 import system
-import ./events
+import ./damage { BadLine }
+import ./input { Input }
 import ./policy { Policy, Seconds }
-import ./replay { Decision, Outcome, Replay }
+import ./replay { Outcome, Replay }
 import ./report
 
 // Replays a trace of page accesses, learns how long each container's pages should sit idle before
@@ -33,37 +34,35 @@ fn Options.policy(self) -> Policy {
   Policy { period: @period.seconds(), window: @window.seconds(), fault_limit: @fault_limit }
 }
 
-type BadLine { number: Int, message: Text }
 type LostOutput { reason: io.Error }
 
-fn replay_trace(options: Options, decided: fn(Decision) fails LostOutput) -> Outcome {
-  var state = Replay.new(options.policy()), number = 0
-  io.reader_or_stdin(options.trace?.path()).each_line(line => {
-    number += 1
-    state.add_line(line, decided) catch e {
-      match e {
-        events.Malformed(problem) => fail BadLine { number, message: problem.message }
-        replay.Inconsistent(problem) => fail BadLine { number, message: problem.message() }
-        LostOutput(lost) => fail lost
-      }
+fn replay_trace(options: Options) -> Outcome {
+  policy = options.policy()
+  var trace = Input.open(options.trace?.path()), state = Replay.new(policy, options.decisions)
+  while trace.next(state.names) is some(pieces) {
+    var lines = ""
+    state.add(pieces, (name, decision) => {
+      lines.add(report.decision_line(name, decision, policy))
+    }) catch bad {
+      print(lines)
+      fail bad
     }
-  })
+
+    print(lines)
+  }
 
   state.finish()
 }
 
 fn print(text: Str) {
+  if text.is_empty() { return }
   io.write_stdout(text) catch reason { fail LostOutput { reason } }
 }
 
 fn run(options: Options) {
-  policy = options.policy()
-  if options.decisions {
-    print(report.decisions_header)
-    _ = replay_trace(options, decision => print(report.decision_line(decision, policy)))
-  } else {
-    print(report.text(replay_trace(options, _ => {}), policy))
-  }
+  if options.decisions { print(report.decisions_header) }
+  outcome = replay_trace(options)
+  if not options.decisions { print(report.text(outcome, options.policy())) }
 }
 
 fn main() -> u8 {
@@ -71,7 +70,7 @@ fn main() -> u8 {
   run(options) catch e {
     return match e {
       BadLine(bad) =>
-        io.report(1, "coldtune: line {bad.number}: {system.unquoted_line(bad.message)}")
+        io.report(1, "coldtune: line {bad.number}: {system.unquoted_line(bad.problem.message())}")
       io.Error(reason) => io.report(2, "coldtune: {reason}")
       LostOutput(lost) => io.report(3, "coldtune: output was lost: {lost.reason}")
     }

@@ -1,6 +1,7 @@
 // A slow model of the spec, and tests that compare whole replays with it. The model has no ages,
 // histograms or bit masks. It remembers when each page was used, and steps a second at a time.
 import random
+import ./pieces { Piece }
 import ./policy { Policy }
 import ./replay { Replay }
 
@@ -103,16 +104,17 @@ fn modeled(events: [Event], policy: Policy) -> Results {
 }
 
 fn replayed(events: [Event], policy: Policy) -> Results {
-  var results = Results {}, state = Replay.new(policy)
-  for event in events {
-    line = match event.action {
-      :start(pages) => "{event.time} start {event.name} {pages}"
-      :touch(first, last) => "{event.time} touch {event.name} {first}-{last}"
-      :stop => "{event.time} stop {event.name}"
-    }
+  lines = events.map(event => match event.action {
+    :start(pages) => "{event.time} start {event.name} {pages}\n"
+    :touch(first, last) => "{event.time} touch {event.name} {first}-{last}\n"
+    :stop => "{event.time} stop {event.name}\n"
+  })
 
-    state.add_line(line, made => {
-      text = "{made.name} {Int(made.threshold else -1)} {made.moved} {made.fast} {made.slow}"
+  var results = Results {}, state = Replay.new(policy, lists_decisions: true)
+  for batch in lines.chunks(21) {
+    pieces = batch.chunks(8).map(piece => Piece.parse(piece.join(""), state.names))
+    state.add(pieces, (name, made) => {
+      text = "{name} {Int(made.threshold else -1)} {made.moved} {made.fast} {made.slow}"
       results.decisions.push((made.time, text))
     })
   }

@@ -1,11 +1,14 @@
+import ./damage { Problem }
+
 const strict = Policy { period: 10, window: 20, fault_limit: 0 }
 
 fn replay(lines: [Str], policy: Policy = strict) -> Outcome {
-  var state = Replay.new(policy)
-  for line in lines {
-    state.add_line(line, _ => {})
-  }
+  replay_text(lines.map(line => "{line}\n").join(""), policy)
+}
 
+fn replay_text(text: [u8], policy: Policy) -> Outcome {
+  var state = Replay.new(policy, lists_decisions: false)
+  state.add([Piece.parse(text, state.names)], (_, _) => {}) catch bad { fail bad.problem }
   state.finish()
 }
 
@@ -25,15 +28,13 @@ test "a name that's started again is a new container" {
 }
 
 test "a line that doesn't fit the ones before it is refused" {
-  expect replay(["5 start a 2", "4 stop a"]) fails Inconsistent.time_goes_back(5)
-  expect replay(["0 start a 2", "1 start a 2"]) fails Inconsistent.already_running("a")
-  expect replay(["0 touch a 0"]) fails Inconsistent.not_running("a")
-  expect replay(["0 start a 2", "1 stop a", "1 stop a"]) fails Inconsistent.not_running("a")
-  expect replay(["0 start a 2", "1 touch a 0 1-2"]) fails Inconsistent.no_such_page(2, 2)
-  expect replay(["0 start a\u{1b}b 2"]) fails Inconsistent.bad_name
-
-  var state = Replay.new(strict)
-  expect state.add_line(concat(["0 start ", [u8(0xff)], " 2"]), _ => {}) fails Inconsistent.bad_name
+  expect replay(["5 start a 2", "4 stop a"]) fails Problem.time_goes_back(5)
+  expect replay(["0 start a 2", "1 start a 2"]) fails Problem.already_running("a")
+  expect replay(["0 touch a 0"]) fails Problem.not_running("a")
+  expect replay(["0 start a 2", "1 stop a", "1 stop a"]) fails Problem.not_running("a")
+  expect replay(["0 start a 2", "1 touch a 0 1-2"]) fails Problem.no_such_page(2, 2)
+  expect replay(["0 start a\u{1b}b 2"]) fails Problem.bad_name
+  expect replay_text(concat(["0 start ", [u8(0xff)], " 2"]), strict) fails Problem.bad_name
 }
 
 test "the largest times, with the longest silence between them" {

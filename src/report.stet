@@ -3,14 +3,15 @@ import printf
 import unicode
 import ./container { Summary }
 import ./policy { Policy, Seconds }
-import ./replay { Decision, Outcome }
+import ./replay { Outcome }
+import ./tracks { Decision }
 
 const page_bytes = 4096
 
 pub const decisions_header = "time\tcontainer\tthreshold\tmoved\tfast\tslow\n"
 
-pub fn decision_line(decision: Decision, policy: Policy) -> Text {
-  Decision { time, name, threshold, moved, fast, slow } = decision
+pub fn decision_line(name: Str, decision: Decision, policy: Policy) -> Text {
+  Decision { time, threshold, moved, fast, slow } = decision
   seconds = if threshold is some(age) { "{age * policy.period}" } else { "none" }
   "{time}\t{name}\t{seconds}\t{moved}\t{fast}\t{slow}\n"
 }

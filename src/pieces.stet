@@ -1,0 +1,109 @@
+// Some whole lines of a trace, parsed and sorted by container. Each piece can be parsed on a core
+// of its own, since it needs nothing from the lines before it.
+import ./damage { BadLine, Problem }
+import ./events { Malformed }
+import ./names { Names }
+import ./pages { PageCount, Range }
+import ./policy { Seconds }
+
+// Where a line's items are in one of the piece's lists.
+pub data Part { from: Size, to: Size }
+
+pub type Action = start(PageCount) | touch(ranges: Part) | stop
+
+// `number` counts from 1 in each piece, and `name` is the number of the container's name.
+pub data Line { number: Size, time: Seconds, name: Size, action: Action }
+
+pub type Piece {
+  pub readonly line_count: Size = 0,
+  pub readonly first_event: (Size, Seconds)? = none,  // its line's number, and its time
+  pub readonly last_time: Seconds = 0,
+  pub readonly damage: BadLine? = none,  // The piece ends at that line.
+  pub readonly ranges: List<Range> = [],
+  lines: List<Line> = [],
+  line_ends: List<Size> = [],  // for each name, once the lines are sorted
+
+  // Until `add_names`, these are numbered after the names that were known.
+  known_names: Size,
+  new_names: Names = Names.new(),
+}
+
+pub fn Piece.parse(text: [u8], known: Names) -> Piece {
+  var piece = Piece { known_names: known.size() }, at: Size = 0
+  while at < text.size and piece.damage is none {
+    piece.line_count += 1
+    at = piece.add_line(text, at, known)
+  }
+
+  if piece.new_names.size() == 0 { piece.sort_lines(known.size()) }
+  piece
+}
+
+// Adds the line that begins at `at`, and returns where the next one does.
+fn Piece.add_line(edit self, text: [u8], at: Size, known: Names) -> Size {
+  (line, rest) = text[at..].cut('\n')
+  @add_event(if rest is none { line } else { line.strip_suffix("\r") else line }, known) catch e {
+    problem: Problem = match e {
+      Malformed(reason) => :malformed(reason)
+      Problem(other) => other
+    }
+
+    @damage = BadLine { number: @line_count, time: @last_time, problem }
+  }
+
+  text.size - (rest?.size else 0)
+}
+
+fn Piece.add_event(edit self, line: [u8], known: Names) {
+  event = events.parse(line) else return
+  if event.time < @last_time { fail Problem.time_goes_back(@last_time) }
+  if @first_event is none { @first_event = (@line_count, event.time) }
+  @last_time = event.time
+
+  action: Action = match event.action {
+    :start(total) => :start(total)
+    :stop => :stop
+    :touch(page_list) => {
+      from = @ranges.size
+      events.parse_ranges(page_list, edit @ranges)
+      :touch(Part { from, to: @ranges.size })
+    }
+  }
+
+  name = known.find(event.name) else @known_names + @new_names.add(event.name)
+  @lines.push(Line { number: @line_count, time: event.time, name, action })
+}
+
+// Adds the names that the piece was first to see. Since it was parsed, `names` may only have grown.
+pub fn Piece.add_names(edit self, edit names: Names) {
+  if @new_names.size() == 0 { return }
+
+  numbers = List.filled_by(@new_names.size(), new => names.add(@new_names.at(new)))
+  for edit line in @lines {
+    if line.name >= @known_names { line.name = numbers[line.name - @known_names] }
+  }
+
+  @new_names = Names.new()
+  @sort_lines(names.size())
+}
+
+// This is a counting sort, so each name's lines stay in order.
+fn Piece.sort_lines(edit self, name_count: Size) {
+  var places = List<Size>.filled(name_count, 0), total = 0
+  for line in @lines { places[line.name] += 1 }
+  for edit place in places { total += replace(edit place, total) }
+
+  var sorted = @lines
+  for line in @lines {
+    sorted[places[line.name]] = line
+    places[line.name] += 1
+  }
+
+  @lines = sorted
+  @line_ends = places
+}
+
+pub fn Piece.lines_of(self, name: Size) -> [Line] {
+  end = @line_ends.get(name) else return @lines[..0]
+  @lines[(@line_ends.get(name - 1) else 0)..end]
+}

@@ -1,0 +1,174 @@
+// The plain version of a replay, which takes one line at a time and scans every container in turn,
+// and tests that compare the real one with it, on traces that are damaged too.
+import random
+import ./container { Container, Summary }
+import ./damage { Problem }
+import ./events { Malformed }
+import ./pages { Range }
+import ./pieces { Piece }
+import ./policy { Policy, Seconds }
+import ./replay { Replay }
+
+// The decisions up to the end or the damage, and then the one or the other.
+type Results { decisions: List<Text> = [], summaries: List<Summary> = [], refusal: Text? = none }
+
+type Plain {
+  policy: Policy,
+  now: Seconds = 0,
+  running: List<(Size, Container)> = [],
+  stopped: List<(Size, Summary)> = [],
+  decisions: List<Text> = [],
+}
+
+fn Plain.advance_to(edit self, time: Seconds) {
+  if time < @now { fail Problem.time_goes_back(@now) }
+  first = if @running.is_empty() { time / @policy.period } else { @now / @policy.period }
+  for scan in first + 1..=time / @policy.period {
+    for edit running in @running {
+      edit it = running.1
+      (previous, at) = (it.threshold, scan * @policy.period)
+      moved = it.scan(at)
+      if moved == 0 and it.threshold == previous { continue }
+      threshold = Int(it.threshold else -1)
+      @decisions.push("{at} {it.name} {threshold} {moved} {it.pages.fast()} {it.pages.slow}")
+    }
+  }
+
+  @now = time
+}
+
+fn Plain.add_line(edit self, number: Size, line: [u8]) {
+  event = events.parse(line) else return
+  @advance_to(event.time)
+  found = @running.find_where(((_, it)) => it.name.bytes == event.name)
+  if event.action is :start(total) {
+    name = event.name.utf8() else fail Problem.bad_name
+    if name.chars.any(char => char.is_unsafe_to_print()) { fail Problem.bad_name }
+    if found is not none { fail Problem.already_running(name) }
+    return @running.push((number, Container.new(name, total, @now, @policy)))
+  }
+
+  var ranges = List<Range>()
+  if event.action is :touch(page_list) { events.parse_ranges(page_list, edit ranges) }
+  place = found else fail Problem.not_running(event.name.utf8_lossy())
+  if event.action is :stop { return @stop(place) }
+
+  total = @running[place].1.pages.total
+  for range in ranges {
+    if range.last >= total { fail Problem.no_such_page(range.last, total) }
+  }
+
+  @running[place].1.touch(@now, ranges)
+}
+
+fn Plain.stop(edit self, place: Size) {
+  var running = @running.remove(place)
+  @stopped.push((running.0, running.1.stop(@now)))
+}
+
+fn plainly(text: [u8], policy: Policy) -> Results {
+  var plain = Plain { policy }
+  for i, line in text.split_inclusive('\n') {
+    plain.add_line(i, line.strip_suffix("\r\n") else line.strip_suffix("\n") else line) catch e {
+      message = match e {
+        Malformed(reason) => "{reason.message}"
+        Problem(problem) => problem.message()
+      }
+
+      return Results { decisions: plain.decisions, refusal: "{i + 1}: {message}" }
+    }
+  }
+
+  while not plain.running.is_empty() { plain.stop(0) }
+  summaries = plain.stopped.sorted_by(((number, _)) => number).map(((_, summary)) => summary)
+  Results { decisions: plain.decisions, summaries }
+}
+
+// The seed chooses where the pieces and batches end.
+fn in_batches(text: [u8], policy: Policy, seed: Int) -> Results {
+  var rng = random.new(seed), results = Results {}, state = Replay.new(policy, true)
+  lines_in_piece = 1 + rng.below(1 << rng.below(8))
+  parts = text.split_inclusive('\n').chunks(lines_in_piece).map(lines => concat(lines))
+  for batch in parts.chunks(1 + rng.below(4)) {
+    state.add(batch.map(part => Piece.parse(part, state.names)), (name, it) => {
+      threshold = Int(it.threshold else -1)
+      results.decisions.push("{it.time} {name} {threshold} {it.moved} {it.fast} {it.slow}")
+    }) catch bad {
+      results.refusal = "{bad.number}: {bad.problem.message()}"
+      return results
+    }
+  }
+
+  results.summaries = state.finish().containers
+  results
+}
+
+fn any_pages(edit rng: random.Rng, total: Size) -> Text {
+  var words = ""
+  for _ in 0..=rng.below(1 << rng.below(7)) {
+    first = rng.below(if rng.chance(0.1) { total } else { total.ceil_div(8) })
+    words.add(if rng.chance(0.98) { " " } else { ["  ", " 00", "\t"][rng.below(3)] })
+    words.add("{first}")
+    if rng.chance(0.25) {
+      words.add("-{min(first + rng.below(total.ceil_div(40)), total - 1)}")
+    }
+  }
+
+  words
+}
+
+fn any_trace(edit rng: random.Rng) -> List<u8> {
+  var text = "", sizes = Map<Text, Size>(), time = rng.below(2) * 1_798_761_600
+  ending = if rng.chance(0.2) { "\r\n" } else { "\n" }
+  for _ in 0..80 {
+    time += rng.below(2) * rng.below(4)
+    name = ["a", "web-1", "a-much-longer-name-7"][rng.below(3)]
+    if rng.chance(0.03) {
+      text.add(["", "# 1 touch a 2", " "][rng.below(3)])
+    } else if sizes.get(name) is some(total) {
+      if rng.chance(0.04) {
+        _ = sizes.swap_remove(name)
+        text.add("{time} stop {name}")
+      } else {
+        text.add("{time} touch {name}{any_pages(edit rng, total)}")
+      }
+    } else {
+      sizes[name] = 1 + rng.below(1 << rng.below(19))
+      text.add("{time} start {name} {sizes.get(name) else 0}")
+    }
+
+    text.add(ending)
+  }
+
+  text.into_bytes()
+}
+
+fn any_policy(edit rng: random.Rng) -> Policy {
+  period = 1 + rng.below(12)
+  Policy { period, window: period * (1 + rng.below(3)), fault_limit: rng.below(1 << rng.below(14)) }
+}
+
+test "a replay in batches agrees with the plain one" (seed: u32) {
+  var rng = random.new(seed)
+  (text, policy) = (any_trace(edit rng), any_policy(edit rng))
+  expected = plainly(text, policy)
+  expect expected.refusal is none
+  expect in_batches(text, policy, seed) == expected
+}
+
+test "a damaged trace is refused at the same line, after the same decisions" (seed: u32) {
+  var rng = random.new(seed), text = any_trace(edit rng)
+  policy = any_policy(edit rng)
+  for _ in 0..=rng.below(3) {
+    // Half of the damage is to the start of a line. None makes a time far later, which the plain
+    // version would take too long to reach.
+    var at = rng.below(text.size)
+    start = (text[..at].find_last('\n') else -1) + 1
+    if rng.chance(0.5) { at = min(start + rng.below(24), text.size - 1) }
+    is_in_time = at < start + 12 or text[at] == '\n'
+    bytes = if is_in_time { "- \r\n#x\u{1b}" } else { "0199--  \r\n#x/:" }
+    text[at] = bytes[rng.below(bytes.size)]
+  }
+
+  expect in_batches(text, policy, seed) == plainly(text, policy)
+}

@@ -3,13 +3,16 @@
 import ./damage { BadLine, Problem }
 import ./events { Malformed }
 import ./names { Names }
+import ./packed { Packed, Packer, Part }
 import ./pages { PageCount, Range }
 import ./policy { Seconds }
 
-// Where a line's items are in one of the piece's lists.
-pub data Part { from: Size, to: Size }
-
-pub type Action = start(PageCount) | touch(ranges: Part) | stop
+// A touch says where its pages are in the piece's `ranges`, or in the lists of its `packed`.
+pub type Action =
+  | start(PageCount)
+  | touch(from: Size, to: Size)
+  | packed_touch(numbers: Part, ranges: Part)
+  | stop
 
 // `number` counts from 1 in each piece, and `name` is the number of the container's name.
 pub data Line { number: Size, time: Seconds, name: Size, action: Action }
@@ -20,6 +23,7 @@ pub type Piece {
   pub readonly last_time: Seconds = 0,
   pub readonly damage: BadLine? = none,  // The piece ends at that line.
   pub readonly ranges: List<Range> = [],
+  pub readonly packed: Packed = Packed {},
   lines: List<Line> = [],
   line_ends: List<Size> = [],  // for each name, once the lines are sorted
 
@@ -29,13 +33,38 @@ pub type Piece {
 }
 
 pub fn Piece.parse(text: [u8], known: Names) -> Piece {
+  // Packing finds some damage only at the end, too late to say where it is.
+  var piece = parse_packing(text, known) else parse_plainly(text, known)
+  if piece.new_names.size() == 0 { piece.sort_lines(known.size()) }
+  piece
+}
+
+simd fn parse_packing(text: [u8], known: Names) -> Piece? {
+  var piece = Piece { known_names: known.size() }, packer = Packer.new(text.size), at: Size = 0
+  while at < text.size and piece.damage is none {
+    piece.line_count += 1
+    if packed.heading(text, at) is some(heading)
+        and heading.time >= piece.last_time
+        and packer.add_line(text, heading.pages_at) is some(line) {
+      piece.set_time(heading.time)
+      piece.push(heading.name, :packed_touch(line.numbers, line.ranges), known)
+      at = line.end
+    } else {
+      at = piece.add_line(text, at, known)
+    }
+  }
+
+  piece.packed = try packer.finish()
+  piece
+}
+
+fn parse_plainly(text: [u8], known: Names) -> Piece {
   var piece = Piece { known_names: known.size() }, at: Size = 0
   while at < text.size and piece.damage is none {
     piece.line_count += 1
     at = piece.add_line(text, at, known)
   }
 
-  if piece.new_names.size() == 0 { piece.sort_lines(known.size()) }
   piece
 }
 
@@ -57,8 +86,7 @@ fn Piece.add_line(edit self, text: [u8], at: Size, known: Names) -> Size {
 fn Piece.add_event(edit self, line: [u8], known: Names) {
   event = events.parse(line) else return
   if event.time < @last_time { fail Problem.time_goes_back(@last_time) }
-  if @first_event is none { @first_event = (@line_count, event.time) }
-  @last_time = event.time
+  @set_time(event.time)
 
   action: Action = match event.action {
     :start(total) => :start(total)
@@ -66,12 +94,21 @@ fn Piece.add_event(edit self, line: [u8], known: Names) {
     :touch(page_list) => {
       from = @ranges.size
       events.parse_ranges(page_list, edit @ranges)
-      :touch(Part { from, to: @ranges.size })
+      :touch(from, @ranges.size)
     }
   }
 
-  name = known.find(event.name) else @known_names + @new_names.add(event.name)
-  @lines.push(Line { number: @line_count, time: event.time, name, action })
+  @push(event.name, action, known)
+}
+
+inline fn Piece.set_time(edit self, time: Seconds) {
+  if @first_event is none { @first_event = (@line_count, time) }
+  @last_time = time
+}
+
+inline fn Piece.push(edit self, name: [u8], action: Action, known: Names) {
+  name_number = known.find(name) else @known_names + @new_names.add(name)
+  @lines.push(Line { number: @line_count, time: @last_time, name: name_number, action })
 }
 
 // Adds the names that the piece was first to see. Since it was parsed, `names` may only have grown.

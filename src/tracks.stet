@@ -67,8 +67,11 @@ fn Track.add_line(edit self, name: [u8], number: Size, line: Line, piece: Piece)
   if line.action is :start(total) { return @start(name, total, number, line.time) }
 
   edit running = @running else fail Problem.not_running(name.utf8_lossy())
-  :touch(part) = line.action else return @stop(line.time)
-  running.touch(line.time, piece.ranges[part.from..part.to])
+  match line.action {
+    :touch(from, to) => running.touch(line.time, piece.ranges[from..to])
+    :packed_touch(numbers, ranges) => running.touch(line.time, piece.packed.unpack(numbers, ranges))
+    :start(_) | :stop => @stop(line.time)
+  }
 }
 
 fn Track.start(edit self, name: [u8], total: PageCount, order: Size, now: Seconds) {

@@ -1,16 +1,15 @@
 // 64 pages in a row, with a byte for the age of each. One vector holds all those bytes.
 import masks
 import ./ages { Histogram }
-import ./idle { Idle, Scans }
+import ./idle { Idle }
 
 pub const block_size = 64
 
 pub type Block = Idle<block_size>
 
 // Uses the pages in the mask, and adds the ages of those that weren't used already to `reuses`.
-// Returns how many were slow.
-pub inline fn touch(edit block: Block, pages: u64, scans: Scans, edit reuses: Histogram) -> Size {
-  block.catch_up(scans)
+// Returns how many were slow. The block must have caught up.
+pub inline fn touch(edit block: Block, pages: u64, edit reuses: Histogram) -> Size {
   row = block.ages
 
   // Neighbors tend to be equally old, so this takes one step for each age and not for each page.

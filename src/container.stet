@@ -2,6 +2,7 @@
 import ./ages { Threshold, faults_under, lowest_threshold, max_age }
 import ./pages { PageCount, Pages, Range }
 import ./policy { Policy, Seconds }
+import ./sieve { Sieve, Touch }
 import ./window { Window }
 
 pub type Container {
@@ -46,6 +47,18 @@ pub fn Container.touch(edit self, now: Seconds, ranges: [Range]) {
 
   @account_until(now)
   for range in ranges { @period_faults += @pages.touch(range) }
+}
+
+// Applies touches that are all from the current period, in order of time.
+pub fn Container.touch_together(edit self, touches: [Touch], edit sieve: Sieve) {
+  end = touches.last()?.time else return
+
+  // This counts the slow pages as saved until the end, so each fault takes back the rest of that.
+  @account_until(end)
+  for i, faults in sieve.apply(edit @pages, touches) {
+    @period_faults += faults
+    @slow_page_seconds -= i128(faults) * (end - touches[i].time)
+  }
 }
 
 // Ends a period, picks the threshold, and moves the pages that have reached it. Returns how many it

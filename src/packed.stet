@@ -20,7 +20,8 @@ pub data Part { from: u32, to: u32 }
 // The start of a touch. Its pages begin at `pages_at`.
 pub data Heading { time: Seconds, name: [u8], pages_at: Size }
 
-// The pages that some lines name.
+// The pages that some lines name. There are spare numbers at the end, so that 64 can be read from
+// any line's.
 pub data Packed {
   numbers: List<u32> = [],  // A range has two, one after the other.
   ranges: List<u32> = [],   // where each range's first number is
@@ -235,5 +236,6 @@ pub fn Packer.finish(take self) -> Packed? {
     free_from = at + 2
   }
 
+  @packed.numbers.grow_by(width, 0)
   take @packed
 }

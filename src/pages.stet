@@ -19,6 +19,9 @@ pub type PageCount = Int where 1 <= it <= max_pages
 // The pages from `first` to `last`, including both.
 pub data Range { first: Size, last: Size } where first <= last
 
+// One page, and which of several touches named it.
+pub data PageUse { page: u32, touch: u32 }
+
 // A cell has 2 to this power of pages, which is at least a block.
 type CellBits = Int where 6 <= it <= 12
 
@@ -71,33 +74,116 @@ pub fn Pages.fast(self) -> Size {
 pub simd fn Pages.touch(edit self, range: Range) -> Size {
   require range.last < @total
 
-  var faults = 0, at = range.first
+  slow_before = @slow
+  _ = @walk(range, spares_slow: false)
+  slow_before - @slow
+}
+
+// Uses the pages, apart from the slow ones and some near them. Returns a range that has all those.
+pub simd fn Pages.touch_unless_slow(edit self, range: Range) -> Range? {
+  require range.last < @total
+
+  @walk(range, spares_slow: true)
+}
+
+inline fn Pages.walk(edit self, range: Range, spares_slow: Bool) -> Range? {
+  var at = range.first, spared: Range? = none, follows_use = false
   while at <= range.last {
     place = @places[at >> @cell_bits]
-    if place % 2 == 1 {
-      end = min((at | (block_size - 1)) + 1, range.last + 1)
-      mask = places_before(end - at) <<% (at % block_size)
-      faults += blocks.touch(edit @blocks[@block_of(place, at)], mask, @scans, edit @reuses)
-      at = end
-      continue
+    (end, is_used) = if place % 2 == 1 {
+      @step_in_block(place, at, range.last, spares_slow)
+    } else {
+      @step_in_stretch(place, at, range.last, spares_slow, follows_use)
     }
 
-    edit stretch = @stretches[place / 2]
-    zone = at - at % zone_size
-    (from, to) = (Offset(at - zone), Offset(min(range.last + 1 - zone, Int(stretch.end()))))
-    is_whole = to == stretch.end()
-    faults += stretch.touch(from, to, @scans, edit @reuses)
-    if stretch.is_full() {
-      @make_room(place, zone)
-    } else if is_whole and at > max(range.first, zone) {
-      @join_to_previous(place, zone)
+    if not is_used {
+      spared = Range { first: spared?.first else at, last: end - 1 }
     }
 
-    at = zone + to
+    (at, follows_use) = (end, is_used)
   }
 
-  @slow -= faults
-  faults
+  spared
+}
+
+// A step goes as far toward `last` as it can. It returns where it ended, and whether it used the
+// pages.
+inline fn Pages.step_in_block(
+  edit self,
+  place: Place,
+  at: Size,
+  last: Size,
+  spares_slow: Bool,
+) -> (Size, Bool) {
+  end = min(at | (block_size - 1), last) + 1
+  mask = places_before(end - at) <<% (at % block_size)
+  index = @block_of(place, at)
+  edit block = @blocks[index]
+  block.catch_up(@scans)
+  if spares_slow and block.slow & mask != 0 { return (end, false) }
+
+  @slow -= blocks.touch(edit block, mask, edit @reuses)
+  (end, true)
+}
+
+inline fn Pages.step_in_stretch(
+  edit self,
+  place: Place,
+  at: Size,
+  last: Size,
+  spares_slow: Bool,
+  follows_use: Bool,
+) -> (Size, Bool) {
+  edit stretch = @stretches[place / 2]
+  zone = at - at % zone_size
+  (from, to) = (Offset(at - zone), Offset(min(last + 1 - zone, Int(stretch.end()))))
+  stretch.catch_up(@scans)
+  if spares_slow and stretch.has_slow(from, to) { return (zone + to, false) }
+
+  is_whole = to == stretch.end()
+  @slow -= stretch.touch(from, to, edit @reuses)
+  if stretch.is_full() {
+    @make_room(place, zone)
+  } else if is_whole and follows_use and from > 0 {
+    @join_to_previous(place, zone)
+  }
+
+  (zone + to, true)
+}
+
+// Starts to load the pages' ages. Returns false if the container doesn't have one of them.
+pub fn Pages.prefetch(self, wanted: [PageUse]) -> Bool {
+  for use in wanted {
+    if use.page >= @total { return false }
+    @stretches.prefetch(@places[Int(use.page) >> @cell_bits] / 2)
+  }
+
+  true
+}
+
+// Uses the pages in order, and adds each fault to its touch's count.
+pub simd fn Pages.touch_each(edit self, wanted: [PageUse], edit faults: [Size]) {
+  require every use in wanted { use.page < @total }
+
+  for use in wanted {
+    page = Int(use.page)
+    place = @places[page >> @cell_bits]
+    var fault: Size = 0
+    if place % 2 == 1 {
+      index = @block_of(place, page)
+      edit block = @blocks[index]
+      block.catch_up(@scans)
+      fault = blocks.touch(edit block, u64(1) << (page % block_size), edit @reuses)
+    } else {
+      edit stretch = @stretches[place / 2]
+      stretch.catch_up(@scans)
+      fault = stretch.touch_page(Offset(page % zone_size), edit @reuses)
+      if stretch.is_full() { @make_room(place, page - page % zone_size) }
+    }
+
+    faults[use.touch] += fault
+    @slow -= fault
+  }
 }
 
 // Returns the index of a page's block, given the place of its cell.

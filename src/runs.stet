@@ -48,16 +48,27 @@ inline fn Runs.find(self, page: Offset) -> Int {
   masks.bitmask_x32(k => starts[k] <= page).count_ones() - 1
 }
 
+// This has to come before `has_slow` or a touch.
+pub inline fn Runs.catch_up(edit self, scans: Scans) { @idle.catch_up(scans) }
+
+pub inline fn Runs.has_slow(self, from: Offset, to: Offset) -> Bool {
+  (@idle.slow & places_before(@count_before(to))) >> @find(from) != 0
+}
+
+// This is `touch` for one page.
+pub inline fn Runs.touch_page(edit self, page: Offset, edit reuses: Histogram) -> Size {
+  run = @find(page)
+  if (@idle.used >> run) & 1 == 1 { return 0 }
+
+  reuses[@idle.ages[run]] += 1
+  fault = Size((@idle.slow >> run) & 1)
+  @mark_used(page, page + 1)
+  fault
+}
+
 // Uses the pages in `from..to`, and adds the ages of those that weren't used already to `reuses`.
 // Returns how many were slow.
-pub inline fn Runs.touch(
-  edit self,
-  from: Offset,
-  to: Offset,
-  scans: Scans,
-  edit reuses: Histogram,
-) -> Size {
-  @idle.catch_up(scans)
+pub inline fn Runs.touch(edit self, from: Offset, to: Offset, edit reuses: Histogram) -> Size {
   var sizes = [Offset(0); lanes]
   for k in 0..lanes {
     size = min(@starts[min(k + 1, lanes - 1)], to).saturating_sub(max(@starts[k], from))

@@ -9,6 +9,7 @@ import ./damage { BadLine, Problem }
 import ./pages { PageCount, Range }
 import ./pieces { Line, Piece }
 import ./policy { Policy, Seconds }
+import ./sieve { Sieve, Touch }
 
 // A scan that changed a container's threshold or moved some of its pages. `fast` and `slow` are the
 // pages in each tier afterward.
@@ -16,6 +17,13 @@ pub data Decision { time: Seconds, threshold: Threshold?, moved: Size, fast: Siz
 
 // `order` is the number of the line that started the container.
 type Running { order: Size, container: Container, next_scan: Int, last_event: Seconds }
+
+// Packed touches from one period, which wait so that they can be applied together.
+type Waiting {
+  touches: List<Touch> = [],
+  line_numbers: List<Size> = [],
+  sieve: Sieve = Sieve.new(),
+}
 
 pub data Decided { order: Size, decision: Decision }
 pub data Stopped { order: Size, summary: Summary }
@@ -46,31 +54,79 @@ pub fn Track.replay(
   lines_before: Size,
   end: Seconds,
 ) {
-  var before = lines_before
-  for piece in pieces {
-    for line in piece.lines_of(name_number) {
-      number = before + line.number
-      @add_line(name, number, line, piece) catch problem {
-        @damage = BadLine { number, time: line.time, problem }
-        return
+  var before = lines_before, waiting = Waiting {}
+  {
+    for piece in pieces {
+      for line in piece.lines_of(name_number) {
+        @add_line(name, before + line.number, line, piece, edit waiting)
+      }
+
+      before += piece.line_count
+    }
+
+    @flush(edit waiting)
+    @advance_to(end)
+  } catch bad {
+    @damage = bad
+  }
+}
+
+fn Track.add_line(
+  edit self,
+  name: [u8],
+  number: Size,
+  line: Line,
+  piece: Piece,
+  edit waiting: Waiting,
+) {
+  from piece
+
+  if line.action is not :packed_touch(_, _) or line.time >= (@running?.next_scan else 0) {
+    @flush(edit waiting)
+    @advance_to(line.time)
+  }
+
+  {
+    if line.action is :start(total) { return @start(name, total, number, line.time) }
+
+    edit running = @running else fail Problem.not_running(name.utf8_lossy())
+    running.last_event = line.time
+    match line.action {
+      :packed_touch(numbers, ranges) => {
+        waiting.touches.push(Touch { time: line.time, packed: piece.packed, numbers, ranges })
+        waiting.line_numbers.push(number)
+      }
+      :touch(from, to) => {
+        check_pages(piece.ranges[from..to], running.container.pages.total)
+        running.container.touch(line.time, piece.ranges[from..to])
+      }
+      :start(_) | :stop => @stop(line.time)
+    }
+  } catch problem {
+    fail BadLine { number, time: line.time, problem }
+  }
+}
+
+fn Track.flush(edit self, edit waiting: Waiting) {
+  edit running = @running else return
+  running.container.touch_together(waiting.touches, edit waiting.sieve) catch _ {
+    for i, touch in waiting.touches {
+      ranges = touch.packed.unpack(touch.numbers, touch.ranges)
+      check_pages(ranges, running.container.pages.total) catch problem {
+        fail BadLine { number: waiting.line_numbers[i], time: touch.time, problem }
       }
     }
 
-    before += piece.line_count
+    panic("one of the touches names a page that isn't there")
   }
 
-  @advance_to(end)
+  waiting.touches.clear()
+  waiting.line_numbers.clear()
 }
 
-fn Track.add_line(edit self, name: [u8], number: Size, line: Line, piece: Piece) {
-  @advance_to(line.time)
-  if line.action is :start(total) { return @start(name, total, number, line.time) }
-
-  edit running = @running else fail Problem.not_running(name.utf8_lossy())
-  match line.action {
-    :touch(from, to) => running.touch(line.time, piece.ranges[from..to])
-    :packed_touch(numbers, ranges) => running.touch(line.time, piece.packed.unpack(numbers, ranges))
-    :start(_) | :stop => @stop(line.time)
+fn check_pages(ranges: [Range], total: PageCount) {
+  for range in ranges {
+    if range.last >= total { fail Problem.no_such_page(range.last, total) }
   }
 }
 
@@ -92,16 +148,6 @@ pub fn Track.stop(edit self, now: Seconds) {
   edit running = @running else return
   @stopped.push(Stopped { order: running.order, summary: running.container.stop(now) })
   @running = none
-}
-
-fn Running.touch(edit self, now: Seconds, ranges: [Range]) {
-  total = @container.pages.total
-  for range in ranges {
-    if range.last >= total { fail Problem.no_such_page(range.last, total) }
-  }
-
-  @container.touch(now, ranges)
-  @last_event = now
 }
 
 fn first_scan_after(time: Seconds, policy: Policy) -> Int {

@@ -1,0 +1,169 @@
+// Applies many of a container's touches from one period together.
+//
+// A page counts once in a period, and the time of its use only matters if it was slow. So the
+// ranges are joined and applied first, wherever their pages are fast. In busy memory that covers
+// most of the single pages too, which are sifted out 64 at a time. The rest is applied in the
+// trace's order.
+import masks
+import ./idle { all_places }
+import ./packed { Packed, Part }
+import ./pages { PageUse, Pages, Range }
+import ./policy { Seconds }
+
+const width = 64
+
+// Sifting takes a step for each joined range, so it only uses this many of the longest.
+const max_covers = 16
+
+pub data Touch { time: Seconds, packed: read Packed, numbers: Part, ranges: Part }
+
+// A touch names a page that the container doesn't have. The others may have been partly applied.
+pub data NoSuchPage {}
+
+// The pages from `first` to `last`, and which of the touches named them.
+data Span { first: u32, last: u32, touch: u32 }
+
+// The pages from `first` to `first + extent`, which are all used now.
+data Cover { first: u32, extent: u32 }
+
+// This is all scratch space, which one container's periods share.
+pub type Sieve {
+  spans: List<Span> = [],
+  sorted: List<Span> = [],
+  covers: List<Cover> = [],
+  postponed: List<Span> = [],  // the parts of ranges that may have slow pages
+  singles: List<PageUse> = [],
+  faults: List<Size> = [],
+}
+
+pub fn Sieve.new() -> Sieve { Sieve {} }
+
+// Uses the touches' pages, and returns how many faults each caused.
+pub fn Sieve.apply(edit self, edit pages: Pages, touches: [Touch]) -> edit [Size] fails NoSuchPage {
+  @sort_spans(touches, pages.total)
+  @join_spans(edit pages)
+  count = @sift(touches)
+  singles = @singles[..count]
+  if not pages.prefetch(singles) { fail NoSuchPage {} }
+
+  @faults.clear()
+  @faults.grow_by(touches.size, 0)
+  @postponed.sort_by(span => span.touch)
+  var done: Size = 0
+  for span in @postponed {
+    end = singles.partition_point(single => single.touch < span.touch)
+    pages.touch_each(singles[done..end], edit @faults)
+    @faults[span.touch] += pages.touch(Range { first: span.first, last: span.last })
+    done = end
+  }
+
+  pages.touch_each(singles[done..], edit @faults)
+  @faults[..]
+}
+
+// Leaves the touches' ranges in `sorted`, in order of their first pages.
+simd fn Sieve.sort_spans(edit self, touches: [Touch], total: Size) {
+  @spans.clear()
+  for i, touch in touches {
+    numbers = touch.packed.numbers[..]
+    for at in touch.packed.ranges[touch.ranges.from..touch.ranges.to] {
+      if numbers[at + 1] >= total { fail NoSuchPage {} }
+      @spans.push(Span { first: numbers[at], last: numbers[at + 1], touch: u32(i) })
+    }
+  }
+
+  @sorted.clear()
+  @sorted.extend(@spans)
+  if @spans.size > width or total > (1 << 32) / width {
+    return @sorted.sort_by_int(span => span.first)
+  }
+
+  // A few are sorted without a branch, by counting the keys that are below each. No two are equal.
+  var keys = [u32(0); width], ranks = [u32(0); width]
+  for i, span in @spans { keys[i] = span.first * width + u32(i) }
+  row = keys
+  for i in 0..@spans.size {
+    for k in 0..width {
+      ranks[k] = if keys[i] < row[k] { ranks[k] +% 1 } else { ranks[k] }
+    }
+  }
+
+  for i, span in @spans { @sorted[ranks[i]] = span }
+}
+
+// Applies each group of ranges that overlap as one range, and leaves what that used in `covers`.
+fn Sieve.join_spans(edit self, edit pages: Pages) {
+  @covers.clear()
+  @postponed.clear()
+  var next: Size = 0
+  while next < @sorted.size {
+    (start, first) = (next, @sorted[next].first)
+    var last = first
+    while next < @sorted.size and @sorted[next].first <= last + 1 {
+      last = max(last, @sorted[next].last)
+      next += 1
+    }
+
+    left = pages.touch_unless_slow(Range { first, last }) else {
+      @covers.push(Cover { first, extent: last - first })
+      continue
+    }
+
+    (from, to) = (u32(left.first), u32(left.last))
+    if first < from { @covers.push(Cover { first, extent: from - 1 - first }) }
+    if to < last { @covers.push(Cover { first: to + 1, extent: last - to - 1 }) }
+    for span in @sorted[start..next] {
+      part = Span { ..span, first: max(span.first, from), last: min(span.last, to) }
+      if part.first <= part.last { @postponed.push(part) }
+    }
+  }
+
+  if @covers.size > max_covers {
+    @covers.sort_by_int(cover => -Int(cover.extent))
+    @covers.truncate(max_covers)
+  }
+}
+
+// Puts the numbers that no cover has at the start of `singles`, and returns how many there are. The
+// ends of a range count as single pages, since using a page twice at once changes nothing.
+simd fn Sieve.sift(edit self, touches: [Touch]) -> Size {
+  var count: Size = 0
+  for i, touch in touches {
+    for at in Int(touch.numbers.from)..Int(touch.numbers.to) by width {
+      numbers = touch.packed.numbers[at..at + width]
+      var left = all_places >> max(at + width - touch.numbers.to, 0)
+      for cover in @covers {
+        left &= masks.bitmask_x64(k => numbers[k] -% cover.first > cover.extent)
+      }
+
+      if @singles.size < count + width {
+        @singles.grow_by(4 * width, PageUse { page: 0, touch: 0 })
+      }
+
+      edit singles = @singles[count..count + width]
+      found = left.count_ones()
+
+      // A fixed number of steps is usually enough, and is easier to predict.
+      for k in 0..8 {
+        singles[k] = PageUse { page: next_number(numbers, edit left), touch: u32(i) }
+      }
+
+      for k in 8..found {
+        singles[k] = PageUse { page: next_number(numbers, edit left), touch: u32(i) }
+      }
+
+      count += found
+    }
+  }
+
+  count
+}
+
+// Takes the first of the numbers in the mask, or gives any if there's none.
+inline fn next_number(numbers: [u32], edit mask: u64) -> u32 {
+  require numbers.size == width
+
+  number = numbers[masks.first_set_bit(mask) % width]
+  mask = masks.clear_first_set_bit(mask)
+  number
+}

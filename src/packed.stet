@@ -39,6 +39,12 @@ pub fn Packed.unpack(self, numbers: Part, ranges: Part) -> List<Range> {
   unpacked
 }
 
+// Starts to load the beginning of a line's parts.
+pub inline fn Packed.prefetch(self, numbers: Part, ranges: Part) {
+  for at in 0..width by 16 { @numbers.prefetch(Int(numbers.from) + at) }
+  @ranges.prefetch(ranges.from)
+}
+
 // A line's parts of those lists, and where the next line begins.
 pub data PackedLine { numbers: Part, ranges: Part, end: Size }
 

@@ -144,3 +144,18 @@ pub fn Piece.lines_of(self, name: Size) -> [Line] {
   end = @line_ends.get(name) else return @lines[..0]
   @lines[(@line_ends.get(name - 1) else 0)..end]
 }
+
+// Starts to load what a name's lines hold, which another core probably wrote.
+pub fn prefetch(pieces: [Piece], name: Size) {
+  for piece in pieces { piece.line_ends.prefetch(name) }
+  for piece in pieces {
+    lines = piece.lines_of(name)
+    for i in 0..lines.size { lines.prefetch(i) }
+  }
+
+  for piece in pieces {
+    for line in piece.lines_of(name) {
+      if line.action is :packed_touch(numbers, ranges) { piece.packed.prefetch(numbers, ranges) }
+    }
+  }
+}

@@ -131,11 +131,7 @@ simd fn Sieve.sift(edit self, touches: [Touch]) -> Size {
   for i, touch in touches {
     for at in Int(touch.numbers.from)..Int(touch.numbers.to) by width {
       numbers = touch.packed.numbers[at..at + width]
-      var left = all_places >> max(at + width - touch.numbers.to, 0)
-      for cover in @covers {
-        left &= masks.bitmask_x64(k => numbers[k] -% cover.first > cover.extent)
-      }
-
+      var left = uncovered(numbers, @covers) & (all_places >> max(at + width - touch.numbers.to, 0))
       if @singles.size < count + width {
         @singles.grow_by(4 * width, PageUse { page: 0, touch: 0 })
       }
@@ -157,6 +153,26 @@ simd fn Sieve.sift(edit self, touches: [Touch]) -> Size {
   }
 
   count
+}
+
+// The mask of the numbers that no cover has.
+inline fn uncovered(numbers: [u32], covers: [Cover]) -> u64 {
+  require numbers.size == width
+
+  var row = [u32(0); width], is_left = [u32(1); width]
+  for k in 0..width { row[k] = numbers[k] }
+  for cover in covers {
+    for k in 0..width {
+      is_left[k] = if row[k] -% cover.first > cover.extent { is_left[k] } else { 0 }
+    }
+  }
+
+  var mask: u64 = 0
+  for part in 0..width / 16 {
+    mask |= u64(masks.bitmask_x16(k => is_left[16 * part + k] != 0)) << (16 * part)
+  }
+
+  mask
 }
 
 // Takes the first of the numbers in the mask, or gives any if there's none.

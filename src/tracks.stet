@@ -50,13 +50,14 @@ pub fn Track.replay(
   edit self,
   name: [u8],
   name_number: Size,
-  pieces: [Piece],
+  batch: [Piece],
   lines_before: Size,
   end: Seconds,
 ) {
+  pieces.prefetch(batch, name_number)
   var before = lines_before, waiting = Waiting {}
   {
-    for piece in pieces {
+    for piece in batch {
       for line in piece.lines_of(name_number) {
         @add_line(name, before + line.number, line, piece, edit waiting)
       }

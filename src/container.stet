@@ -65,18 +65,18 @@ pub fn Container.touch_together(edit self, touches: [Touch], edit sieve: Sieve) 
 // moved.
 pub fn Container.scan(edit self, now: Seconds) -> Size {
   // The threshold is the lowest that the window's histogram allows.
-  tested claim if @threshold is some(chosen) {
+  claim if @threshold is some(chosen) {
     faults_under(@window.reuses, chosen) <= @policy.fault_limit
       and every lower in 1..chosen { faults_under(@window.reuses, lower) > @policy.fault_limit }
   }
 
   // A container that has run for a whole window only goes without one if none would do.
-  tested claim if @threshold is none and now - @started >= @policy.window {
+  claim if @threshold is none and now - @started >= @policy.window {
     every age in 1..=max_age { faults_under(@window.reuses, age) > @policy.fault_limit }
   }
 
   // No page is moved without a threshold, or on the strength of less than a whole window.
-  tested claim if @threshold is none or now - @started < @policy.window {
+  claim if @threshold is none or now - @started < @policy.window {
     result == 0 and @pages.slow == old @pages.slow
   }
 

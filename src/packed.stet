@@ -67,7 +67,7 @@ pub fn Packer.new(text_size: Size) -> Packer {
 
 // Returns none unless the line at `at` begins as a usual touch does.
 pub inline fn heading(text: [u8], at: Size) -> Heading? {
-  tested claim never panics
+  claim never panics
 
   time_end = word_end(text, at)
   verb = try text.le64(time_end)

@@ -245,8 +245,8 @@ fn Pages.spread(edit self, place: Place, zone: Size) {
 // Ends a period. It updates the ages, and moves each fast page that has reached the threshold.
 // Returns how many it moved.
 pub fn Pages.scan(edit self, threshold: Threshold?) -> Size {
-  tested claim if threshold is none { result == 0 }
-  tested claim @slow == old @slow + result and @total == old @total
+  claim if threshold is none { result == 0 }
+  claim @slow == old @slow + result and @total == old @total
 
   grow_older(edit @census, @reuses)
   @reuses = empty_histogram

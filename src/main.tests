@@ -85,6 +85,13 @@ test "a damaged trace gets a line number and no report" with scenarios {
   })
 }
 
+test "damage is refused before a later container can run out of memory" with scenarios {
+  with_tool(() => {
+    expect run_command(small_options, input: "0 start a 1\n0 stop b\n0 start c {1 << 48}\n")
+      == refusal(1, "line 2: b isn't running")
+  })
+}
+
 test "a wrong command line" with scenarios {
   with_tool(() => {
     expect run_command("x {small_options}") == refusal(2, "\"x\": no such file or folder")

@@ -172,3 +172,21 @@ test "a damaged trace is refused at the same line, after the same decisions" (se
 
   expect in_batches(text, policy, seed) == plainly(text, policy)
 }
+
+test "a name's lines carry on after a start that had to wait" {
+  set_time_limit(120s)
+  text = """
+    0 start a 4
+    0 start b 4
+    3 touch a 1
+    4 stop a
+    4 start a {(1 << 32) + 1}
+    5 touch b 2
+    7 touch a 1 {1 << 32}
+    {each("9 stop b", "9 stop c")}
+
+    """
+
+  policy = Policy { period: 1, window: 1, fault_limit: 0 }
+  expect in_batches(text, policy, seed: each(0..4)) == plainly(text, policy)
+}

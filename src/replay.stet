@@ -40,10 +40,18 @@ pub fn Replay.add<E>(edit self, take pieces: List<Piece>, decided: fn(Str, Decis
     (number, edit track) => track.replay(names.at(number), number, pieces, lines_before, end)
   )
 
-  for track in @tracks {
-    if track.damage is some(bad) and bad.number < (damage?.number else @line_count + 1) {
-      damage = bad
+  // Tracks that have paused go on one at a time, as long as there's no damage before them.
+  loop {
+    for track in @tracks {
+      if track.damage is some(bad) and bad.number < (damage?.number else @line_count + 1) {
+        damage = bad
+      }
     }
+
+    limit = damage?.number else @line_count + 1
+    number = @tracks.find_min_by(track => track.paused_at else limit) else break
+    if (@tracks[number].paused_at else limit) >= limit { break }
+    @tracks[number].replay(names.at(number), number, pieces, lines_before, end)
   }
 
   @list_decisions(damage?.time else end, decided)

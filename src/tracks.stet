@@ -28,6 +28,10 @@ type Waiting {
 pub data Decided { order: Size, decision: Decision }
 pub data Stopped { order: Size, summary: Summary }
 
+// A container with more pages than this may not fit in memory, which would end the program. So its
+// start waits until no line before it can turn out to be damaged.
+const many_pages = 1 << 32
+
 // The caller takes away what collects in the public fields.
 pub type Track {
   policy: Policy,
@@ -36,6 +40,7 @@ pub type Track {
   pub decisions: List<Decided> = [],
   pub stopped: List<Stopped> = [],
   pub readonly damage: BadLine? = none,
+  pub readonly paused_at: Size? = none,  // the number of the line with such a start
 }
 
 pub fn Track.new(policy: Policy, lists_decisions: Bool) -> Track {
@@ -45,7 +50,8 @@ pub fn Track.new(policy: Policy, lists_decisions: Bool) -> Track {
 pub fn Track.is_running(self) -> Bool { @running is not none }
 
 // Replays the name's lines in some pieces, and then the scans up to `end`. It stops at damage.
-// `lines_before` is the number of lines before the first piece.
+// If it pauses, it's to be called again with the same arguments. `lines_before` is the number of
+// lines before the first piece.
 pub fn Track.replay(
   edit self,
   name: [u8],
@@ -55,11 +61,21 @@ pub fn Track.replay(
   end: Seconds,
 ) {
   pieces.prefetch(batch, name_number)
+  resumes_at = @paused_at.take() else 0
   var before = lines_before, waiting = Waiting {}
   {
     for piece in batch {
       for line in piece.lines_of(name_number) {
-        @add_line(name, before + line.number, line, piece, edit waiting)
+        number = before + line.number
+        if number < resumes_at { continue }
+        if number > resumes_at and line.action is :start(total) and total > many_pages {
+          @flush(edit waiting)
+          @advance_to(line.time)
+          @paused_at = number
+          return
+        }
+
+        @add_line(name, number, line, piece, edit waiting)
       }
 
       before += piece.line_count

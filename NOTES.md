@@ -5,6 +5,7 @@
 - **Is the limit a promise about the future?** No. The spec picks the threshold by the past alone, so a container that changes its habits can suffer more faults than the limit. The report shows each container's worst window, so that this isn't hidden.
 - **What is the limit's unit?** A count of faults for each container in each window, and not a share of its working set.
 - **Do slow pages come back when the threshold rises, or when there's none?** No, since "nothing moves". Only a use brings a page back.
+- **Must each page have a byte of its own for its age?** Each page has a one-byte age, but neighbors that are equally old share that byte, and it's brought up to date when it's used and not at every scan. The answers are the same as with a byte for each page.
 
 ## Rules that must always hold
 1. The chosen threshold is the lowest that would have met the fault limit over the preceding window.
@@ -26,4 +27,4 @@
 - The worst window is counted over whole periods, and the unfinished one at the end.
 - The `Saved:` line averages over the whole trace, so it needn't be the sum of the rows. Shares round down, and an average over no time is shown as `-`.
 - A name is any word of UTF-8 without control characters. Times go up to 2^56, and a container's pages up to 2^48 or as many as fit in memory.
-- `--decisions` prints as it goes, so a damaged trace leaves the earlier decisions in the output, and exits with 1.
+- `--decisions` prints as it goes, a batch of lines at a time, so a damaged trace leaves the earlier decisions in the output, and exits with 1.

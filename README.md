@@ -40,13 +40,19 @@ A line is a time in whole seconds, which never goes back, then an action and a c
 ## How it decides
 Each page has a one-byte age: the number of whole periods that it has sat idle, up to 255. Each scan adds the ages of the pages that were used again to the container's histogram. A threshold would have caused one fault for each of those at or above it, so the histogram for the last window gives the lowest threshold that would have met the limit. Pages that are at least that old move to the slow tier, and stay there until they're used, which is a fault. Nothing moves if no threshold would have met the limit, or until the container has run for a whole window.
 
-It takes 1.25 bytes of memory for each page of the running containers, and reads the trace as a stream. On a four-core Xeon, a day of 268 million pages (1 TiB, 720 scans) took 13 seconds and 340 MB, which is 15 billion pages a second. Accesses to random pages replay at 3 to 8 million a second.
+## How it's made fast
+- The trace is read a few megabytes at a time. All the cores parse a batch, and then share out its containers.
+- Neighboring pages that are equally old share the byte for their age. Memory that's too varied for that has a byte for each page, and takes 1.4 bytes a page in all.
+- A scan works on a count of the pages of each age. A page's own age catches up when it's next used.
+- A period's touches are applied together, so a page that its ranges cover isn't visited again.
+
+`slow/day.sh` writes a day of one busy host: 200 containers and 149 million pages, in 1.7 million lines and 455 MB. On a four-core Xeon with AVX-512, replaying it takes 0.55 seconds and 33 MB. One container is replayed by one core, and accesses to random pages of a large one go at about 8 million a second. Each running container takes about 11 KB, however small it is.
 
 ## How it's checked
 Proved:
 - The threshold that a scan picks is the lowest that meets the limit on the window's histogram. After its first window, a container only goes without a threshold if none meets it.
-- A scan with no threshold, or in a container's first window, leaves the number of slow pages as it was.
-- Parsing a line never panics, whatever its bytes.
+- A scan with no threshold, or in a container's first window, leaves the count of slow pages as it was.
+- The plain parser never panics, whatever a line's bytes. The fast one, which reads the usual kind of touch, is only proved not to as far as the container's name.
 
 Checked at run time: the count of slow pages stays between 0 and the total. The fast pages are counted as the rest, so the two add up.
 
@@ -55,4 +61,4 @@ Only tested, against a plain record for each page, and against a slow model that
 - Decisions never use future accesses.
 - The faults and the memory saved are right.
 
-The report's wording and the refusal of damaged traces are tested by examples.
+The fast parser, the touches that are applied together and the replay in batches are tested against plain versions that take one line at a time, on damaged traces too. The report's wording and the refusal of damaged traces are tested by examples.

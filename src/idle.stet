@@ -2,7 +2,10 @@
 //
 // A scan does the same to every page that wasn't used: it adds one to the age, and moves the page
 // if it's old enough. So any number of scans can be applied to a group in one step.
+part proofs/idle
+
 import ./ages { Threshold, max_age }
+import ./rules { Page }
 
 // All that a container's scans have done so far.
 pub type Scans {
@@ -12,10 +15,18 @@ pub type Scans {
   // since it grows along with the slow pages while there's no threshold.
   slow_after: Size = 1,
 }
+  claim @slow_after >= 1
 
 pub fn Scans.new() -> Scans { Scans {} }
 
 pub fn Scans.add(edit self, threshold: Threshold?) {
+  // To a page that catches up later, it's as if the scan had visited it.
+  claim every saved: Saved {
+    if (old self).explains(saved) {
+      @explains(saved) and @caught_up(saved) == (old self).caught_up(saved).after_scan(threshold)
+    }
+  }
+
   @count += 1
   @slow_after += 1
   if threshold is some(age) { @slow_after = min(@slow_after, age) }
@@ -27,6 +38,14 @@ pub data Idle<n> {
   used: u64,      // since the last scan
   slow: u64,
   scan_count: Size,  // how many scans have been applied
+}
+
+// A place as it's stored, which is as it was after `scan_count` scans.
+pub spec data Saved { page: Page, scan_count: Int }
+
+pub spec fn Idle.saved(self, place: Int) -> Saved {
+  (is_used, is_slow) = (has_bit(@used, place), has_bit(@slow, place))
+  Saved { page: Page { age: @ages.get(place) else 0, is_used, is_slow }, scan_count: @scan_count }
 }
 
 pub const all_places = u64.max_value()
@@ -41,6 +60,12 @@ pub inline fn places_before(end: Int) -> u64 {
 // Applies the scans that it has missed. That's often none, but too irregularly to be worth a test.
 pub inline fn Idle.catch_up(edit self, scans: Scans) {
   require n <= 64
+  claim @scan_count == scans.count
+  claim every k in 0..n {
+    if scans.explains((old self).saved(k)) {
+      @saved(k).page == scans.caught_up((old self).saved(k))
+    }
+  }
 
   missed = scans.count - @scan_count
   (row, used) = (@ages, @used)
@@ -70,6 +95,7 @@ pub inline fn Idle.catch_up(edit self, scans: Scans) {
 
 inline fn at_least<n>(ages: [u8; n], lowest: u8) -> u64 {
   require n <= 64
+  claim every k in 0..n { has_bit(result, k) == (ages[k] >= lowest) }
 
   var mask: u64 = 0
   for k in 0..n {

@@ -53,6 +53,7 @@ pub const all_places = u64.max_value()
 // The mask of the places before `end`.
 pub inline fn places_before(end: Int) -> u64 {
   require 0 <= end <= 64
+  claim every k in 0..64 { has_bit(result, k) == (k < end) }
 
   if end == 64 { all_places } else { (u64(1) << end) - 1 }
 }

@@ -8,7 +8,7 @@
 // a single cell that's too varied for one is spread into blocks, with a byte for each page.
 import ./ages { Histogram, Threshold, empty_histogram, max_age }
 import ./blocks { Block, block_size }
-import ./idle { Scans, places_before }
+import ./idle { Scans }
 import ./runs { Offset, Runs, zone_size }
 
 // This is as many items as a List can hold, and far more than will fit in memory.
@@ -116,13 +116,14 @@ inline fn Pages.step_in_block(
   spares_slow: Bool,
 ) -> (Size, Bool) {
   end = min(at | (block_size - 1), last) + 1
-  mask = places_before(end - at) <<% (at % block_size)
+  from = at % block_size
+  to = from + (end - at)
   index = @block_of(place, at)
   edit block = @blocks[index]
   block.catch_up(@scans)
-  if spares_slow and block.slow & mask != 0 { return (end, false) }
+  if spares_slow and blocks.has_slow(block, from, to) { return (end, false) }
 
-  @slow -= blocks.touch(edit block, mask, edit @reuses)
+  @slow -= blocks.touch(edit block, from, to, edit @reuses)
   (end, true)
 }
 
@@ -173,7 +174,7 @@ pub simd fn Pages.touch_each(edit self, wanted: [PageUse], edit faults: [Size]) 
       index = @block_of(place, page)
       edit block = @blocks[index]
       block.catch_up(@scans)
-      fault = blocks.touch(edit block, u64(1) << (page % block_size), edit @reuses)
+      fault = blocks.touch(edit block, page % block_size, page % block_size + 1, edit @reuses)
     } else {
       edit stretch = @stretches[place / 2]
       stretch.catch_up(@scans)

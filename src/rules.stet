@@ -19,6 +19,9 @@ pub spec fn Page.after_scan(self, threshold: Threshold?) -> Page {
 
 pub spec fn just_used() -> Page { Page { age: 0, is_used: true, is_slow: false } }
 
+// A page that has been used since the last scan is neither old nor slow.
+pub spec fn Page.is_possible(self) -> Bool { not @is_used or self == just_used() }
+
 // True if the page hasn't been used since the last scan, and was this old then.
 pub spec fn Page.is_idle_at(self, age: Int) -> Bool { not @is_used and @age == age }
 

@@ -12,6 +12,11 @@ pub spec fn Scans.caught_up(self, saved: Saved) -> Page {
   }
 }
 
+// How the page is stored once it has caught up.
+pub spec fn Scans.brought_up(self, saved: Saved) -> Saved {
+  Saved { page: @caught_up(saved), scan_count: @count }
+}
+
 // True if these scans could have come after the page was stored like this.
 pub spec fn Scans.explains(self, saved: Saved) -> Bool {
   (page, missed) = (saved.page, @count - saved.scan_count)

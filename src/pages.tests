@@ -57,14 +57,14 @@ fn Pair.compare(self) {
 fn Pages.look(self) -> List<PlainPage> {
   var seen = List<PlainPage>()
   for first in 0..@total by block_size {
-    place = @places[first >> @cell_bits]
+    place = @cells.places[first >> @cells.cell_bits]
     var idle = if place % 2 == 1 {
-      copy @blocks[@block_of(place, first)]
+      copy @cells.blocks[@cells.block_of(place, first)]
     } else {
-      @stretches[place / 2].spread<block_size>(first % zone_size)
+      @cells.stretches[place / 2].spread<block_size>(first % zone_size)
     }
 
-    idle.catch_up(@scans)
+    idle.catch_up(@cells.scans)
     for k in 0..block_size {
       (is_used, is_slow) = ((idle.used >> k) & 1 == 1, (idle.slow >> k) & 1 == 1)
       seen.push(PlainPage { age: idle.ages[k], is_used, is_slow })
@@ -175,8 +175,8 @@ test "crowded pages agree with the plain version" (seed: u32, last_page: u8) {
 test "crowded pages around the end of a zone, in cells of one block and of several" {
   set_time_limit(120s)
   pair = crowd(each(zone_size + 1000, 5 * zone_size + 1), seed: 3, scans: 12)
-  expect not pair.real.blocks.is_empty()
-  expect pair.real.stretches.size > pair.real.total.ceil_div(zone_size)
+  expect not pair.real.cells.blocks.is_empty()
+  expect pair.real.cells.stretches.size > pair.real.total.ceil_div(zone_size)
 }
 
 test "stretches that are all used together become one again" {
@@ -184,8 +184,8 @@ test "stretches that are all used together become one again" {
   pair.scan(none)
   for page in 0..4000 by 20 { pair.touch_quickly(page, page) }
   pair.scan(1)
-  expect pair.real.stretches.size - pair.real.spare_stretches.size > 10
+  expect pair.real.cells.stretches.size - pair.real.cells.spare_stretches.size > 10
 
   pair.touch(0, 3999)
-  expect pair.real.stretches.size - pair.real.spare_stretches.size == 1
+  expect pair.real.cells.stretches.size - pair.real.cells.spare_stretches.size == 1
 }

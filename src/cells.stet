@@ -15,6 +15,7 @@ const usual_cells = 2048
 type Place = u32
 
 type Cells {
+  total: ProofOnly<PageCount>,
   scans: Scans = Scans.new(),
   cell_bits: CellBits,
   places: List<Place>,
@@ -24,6 +25,9 @@ type Cells {
 }
 
 fn Cells.new(total: PageCount) -> Cells {
+  claim result.is_valid() and result.total == total
+  claim every page in 0..total { result.page(page) == just_used() }
+
   cell_bits = ((total - 1) / usual_cells).bit_width().clamp(6, 12)
   stretches = List.filled_by(
     total.ceil_div(zone_size),
@@ -35,25 +39,43 @@ fn Cells.new(total: PageCount) -> Cells {
     cell => Place(2 * ((cell << cell_bits) / zone_size)),
   )
 
-  Cells { cell_bits, places, stretches }
+  cells = Cells { total: proof_only(total), cell_bits, places, stretches }
+  proof starts_valid(cells)
+  cells
+}
+
+// Ends a period, though the pages won't show it until they catch up.
+inline fn Cells.scan(edit self, threshold: Threshold?) {
+  proved require @is_valid()
+  claim @is_valid() and @total == old @total
+  claim every page in 0..@total { @page(page) == (old self).page(page).after_scan(threshold) }
+
+  @scans.add(threshold)
+  proof only_scans_changed(old self, self)
 }
 
 inline fn Cells.prefetch(self, page: Size) { @stretches.prefetch(@places[page >> @cell_bits] / 2) }
 
 // Uses one page. Returns 1 if it was slow.
 inline fn Cells.touch_page(edit self, page: Size, edit reuses: Histogram) -> Size {
-  place = @places[page >> @cell_bits]
+  proved require @is_valid() and page < @total
+  claim @is_valid() and @follows_use(old self, page, page + 1)
+  claim (old self).counts_use(page, page + 1, result, old reuses, reuses)
+
+  place = @find(page)
   if place % 2 == 1 {
-    index = @block_of(place, page)
-    edit block = @blocks[index]
-    block.catch_up(@scans)
-    return blocks.touch(edit block, page % block_size, page % block_size + 1, edit reuses)
+    return @step_in_block(place, page, page, false, edit reuses).faults
   }
 
+  (zone, offset) = (page - page % zone_size, Offset(page % zone_size))
+  proof finds_stretch(self, page)
   edit stretch = @stretches[place / 2]
   stretch.catch_up(@scans)
-  fault = stretch.touch_page(Offset(page % zone_size), edit reuses)
-  if stretch.is_full() { @make_room(place, page - page % zone_size) }
+  spec current = stretch
+  proof stretch_caught_up(old self, place, zone, current, offset, offset + 1)
+  fault = stretch.touch_page(offset, edit reuses)
+  proof stretch_was_used(old self, self, place, zone, current, offset, offset + 1)
+  if stretch.is_full() { @make_room(place, zone) }
   fault
 }
 
@@ -70,7 +92,11 @@ inline fn Cells.step(
   follows_use: Bool,
   edit reuses: Histogram,
 ) -> Stride {
-  place = @places[at >> @cell_bits]
+  proved require @is_valid() and at <= last < @total
+  proved require not follows_use or (@begins_at(at) and at > 0 and @page(at - 1) == just_used())
+  claim @follows_stride(old self, at, last, spares_slow, result, old reuses, reuses)
+
+  place = @find(at)
   if place % 2 == 1 {
     @step_in_block(place, at, last, spares_slow, edit reuses)
   } else {
@@ -86,17 +112,27 @@ inline fn Cells.step_in_block(
   spares_slow: Bool,
   edit reuses: Histogram,
 ) -> Stride {
+  proved require @is_valid() and at <= last < @total and place == @place_of(at) and place % 2 == 1
+  claim @follows_stride(old self, at, last, spares_slow, result, old reuses, reuses)
+
   end = min(at | (block_size - 1), last) + 1
+  prove end == min(at - at % block_size + block_size, last + 1)
   from = at % block_size
   to = from + (end - at)
   index = @block_of(place, at)
   edit block = @blocks[index]
   block.catch_up(@scans)
+  spec current = block
+  proof block_caught_up(old self, at, end, current)
   if spares_slow and blocks.has_slow(block, from, to) {
+    proof block_was_used(old self, self, at, at, current)
+    proof block_ends(self, at, end)
     return Stride { end, is_used: false, faults: 0 }
   }
 
   faults = blocks.touch(edit block, from, to, edit reuses)
+  proof block_was_used(old self, self, at, end, current)
+  proof block_ends(self, at, end)
   Stride { end, is_used: true, faults }
 }
 
@@ -109,16 +145,25 @@ inline fn Cells.step_in_stretch(
   follows_use: Bool,
   edit reuses: Histogram,
 ) -> Stride {
+  proved require @is_valid() and at <= last < @total and place == @place_of(at) and place % 2 == 0
+  proved require not follows_use or (@begins_at(at) and at > 0 and @page(at - 1) == just_used())
+  claim @follows_stride(old self, at, last, spares_slow, result, old reuses, reuses)
+
+  proof finds_stretch(self, at)
   edit stretch = @stretches[place / 2]
   zone = at - at % zone_size
   (from, to) = (Offset(at - zone), Offset(min(last + 1 - zone, Int(stretch.end()))))
   stretch.catch_up(@scans)
+  spec current = stretch
+  proof stretch_caught_up(old self, place, zone, current, from, to)
   if spares_slow and stretch.has_slow(from, to) {
+    proof stretch_was_used(old self, self, place, zone, current, from, from)
     return Stride { end: zone + to, is_used: false, faults: 0 }
   }
 
   is_whole = to == stretch.end()
   faults = stretch.touch(from, to, edit reuses)
+  proof stretch_was_used(old self, self, place, zone, current, from, to)
   if stretch.is_full() {
     @make_room(place, zone)
   } else if is_whole and follows_use and from > 0 {
@@ -128,32 +173,69 @@ inline fn Cells.step_in_stretch(
   Stride { end: zone + to, is_used: true, faults }
 }
 
+inline fn Cells.find(self, page: Size) -> Place {
+  claim result == @place_of(page)
+
+  @places[page >> @cell_bits]
+}
+
 // Returns the index of a page's block, given the place of its cell.
 inline fn Cells.block_of(self, place: Place, page: Size) -> Size {
+  claim result == block_index(place, page, @cell_bits)
+
   ((Int(place / 2) << @cell_bits) + (page & ((1 << @cell_bits) - 1))) / block_size
 }
 
 // Records that the cells which have the pages in `from..to` are now at `place`.
 inline fn Cells.assign(edit self, from: Size, to: Size, place: Place) {
+  proved require from < to <= @total and @is_edge(from) and @is_edge(to)
+  claim identical(self, Cells { ..old self, places: @places })
+  claim every page in 0..@total {
+    @place_of(page) == if from <= page < to { place } else { (old self).place_of(page) }
+  }
+
   @places[from >> @cell_bits..((to - 1) >> @cell_bits) + 1].fill(place)
+  prove every page in 0..@total {
+    (from <= page < to) == (from >> @cell_bits <= page >> @cell_bits <= (to - 1) >> @cell_bits)
+  } by {
+    cases @cell_bits
+  }
 }
 
 // Drops a stretch that was all used, along with the page before it, whose run can take its pages.
 // Otherwise busy memory would end up in many stretches that are nearly empty.
 inline fn Cells.join_to_previous(edit self, place: Place, zone: Size) {
+  proved require @is_valid() and @has_stretch(place, zone) and @stretch(place).start() > 0
+  proved require every page in zone + @stretch(place).start() - 1..zone + @stretch(place).end() {
+    @page(page) == just_used()
+  }
+
+  claim @is_valid() and @follows_use(old self, 0, 0)
+  claim @begins_at(zone + (old self).stretch(place).end())
+
   (start, end) = (@stretches[place / 2].start(), @stretches[place / 2].end())
-  previous = @places[(zone + start - 1) >> @cell_bits]
+  previous = @find(zone + start - 1)
+  proof stretch_ends(self, place, zone)
   if previous % 2 == 1 { return }
 
+  proof finds_stretch(self, zone + start - 1)
+  prove @has_stretch(previous, zone) and @stretch(previous).end() == start
   @stretches[previous / 2].extend(end)
   @assign(zone + start, zone + end, previous)
   @spare_stretches.push(place)
+  proof stretches_were_joined(old self, self, place, previous, zone)
+  proof stretch_ends(self, previous, zone)
 }
 
 // Sees that a stretch isn't full.
 simd fn Cells.make_room(edit self, place: Place, zone: Size) {
+  proved require @is_laid_out() and @has_stretch(place, zone)
+  claim @is_laid_out() and @rearranges(old self, place)
+  claim every page in 0..@total { (old self).place_of(page) != place or @has_room(page) }
+
   edit stretch = @stretches[place / 2]
   stretch.join_alike()
+  proof stretch_changed(old self, self, place, zone)
   if not stretch.is_full() { return }
 
   cell_size = 1 << @cell_bits
@@ -163,23 +245,57 @@ simd fn Cells.make_room(edit self, place: Place, zone: Size) {
   // It's cut between the two cells that are nearest to its middle run.
   nearest = (stretch.middle() + cell_size / 2) & -cell_size
   cut = nearest.clamp(start + cell_size, (end - 1) & -cell_size)
-  rest = stretch.split_off(Offset(cut))
-  other = @spare_stretches.pop() else Place(2 * @stretches.size)
-  if other / 2 == @stretches.size { @stretches.push(rest) } else { @stretches[other / 2] = rest }
-  @assign(zone + cut, zone + end, other)
+  proof cuts_between_cells(@cell_bits, zone, start, end, stretch.middle() + cell_size / 2, cut)
+  other = @split(place, zone, Offset(cut))
+  spec halved = self
 
   if @stretches[place / 2].is_full() { @make_room(place, zone) }
-  if rest.is_full() { @make_room(other, zone) }
+  proof keeps_stretch(halved, self, place, other, zone)
+  if @stretches[other / 2].is_full() { @make_room(other, zone) }
+}
+
+// Moves a stretch's pages from `cut` on to another, and returns that one's place.
+inline fn Cells.split(edit self, place: Place, zone: Size, cut: Offset) -> Place {
+  proved require @is_laid_out() and @has_stretch(place, zone)
+  proved require @stretch(place).start() < cut < @stretch(place).end()
+    and starts_cell(zone + cut, @cell_bits)
+  claim @is_laid_out() and @rearranges(old self, place)
+  claim @has_stretch(place, zone) and @has_stretch(result, zone) and result != place
+  claim every page in 0..@total {
+    ((old self).place_of(page) == place) == (@place_of(page) == place or @place_of(page) == result)
+  }
+
+  proof spare_is_free(self, place, zone)
+  rest = @stretches[place / 2].split_off(cut)
+  other = @spare_stretches.pop() else Place(2 * @stretches.size)
+  if other / 2 == @stretches.size { @stretches.push(rest) } else { @stretches[other / 2] = rest }
+  @assign(zone + cut, zone + rest.end(), other)
+  proof stretch_was_split(old self, self, place, other, zone, cut)
+  other
 }
 
 // Replaces a stretch of one cell with blocks. They stay, however alike their pages become.
 fn Cells.spread(edit self, place: Place, zone: Size) {
+  proved require @is_laid_out() and @has_stretch(place, zone)
+  proved require @stretch(place).end() - @stretch(place).start() <= 1 << @cell_bits
+  claim @is_laid_out() and @rearranges(old self, place)
+  claim every page in 0..@total { (old self).place_of(page) != place or @has_room(page) }
+
   stretch = @stretches[place / 2]
   (start, cell_size) = (Int(stretch.start()), 1 << @cell_bits)
-  @places[(zone + start) >> @cell_bits] = Place(2 * (@blocks.size * block_size / cell_size) + 1)
+  spread_place = Place(2 * (@blocks.size * block_size / cell_size) + 1)
   for block in 0..cell_size / block_size {
+    invariant @blocks.size == old @blocks.size + block
+    invariant every i in 0..old @blocks.size { @blocks[i] == (old @blocks)[i] }
+    invariant every page in start..min(start + block * block_size, stretch.end()) {
+      @blocks[old @blocks.size + (page - start) / block_size].saved((page - start) % block_size)
+        == stretch.saved(page)
+    }
+
     @blocks.push(stretch.spread<block_size>(start + block * block_size))
   }
 
+  @assign(zone + start, zone + stretch.end(), spread_place)
   @spare_stretches.push(place)
+  proof stretch_was_spread(old self, self, place, spread_place, zone)
 }

@@ -2,11 +2,12 @@
 //
 // A scan doesn't visit the pages. It works on a count of the pages of each age, and their own ages
 // catch up when they're next used.
-part cells
+part cells, proofs/cells, proofs/pages
 
 import ./ages { Histogram, Threshold, empty_histogram, max_age }
 import ./blocks { Block, block_size }
-import ./idle { Scans }
+import ./idle { Saved, Scans }
+import ./rules { Page, count_idle, count_slow, just_used, records_reuses }
 import ./runs { Offset, Runs, zone_size }
 
 // This is as many items as a List can hold, and far more than will fit in memory.
@@ -16,6 +17,8 @@ pub type PageCount = Int where 1 <= it <= max_pages
 
 // The pages from `first` to `last`, including both.
 pub data Range { first: Size, last: Size } where first <= last
+
+pub spec fn Range.has(self, page: Int) -> Bool { @first <= page <= @last }
 
 // One page, and which of several touches named it.
 pub data PageUse { page: u32, touch: u32 }
@@ -29,16 +32,37 @@ pub type Pages {
   census: Histogram,  // how old all the pages were at the last scan
   cells: Cells,
 } where slow <= total
+  claim @cells.is_valid() and @cells.total == @total
+
+  // The counts are those of the pages themselves.
+  claim @slow == count_slow(@cells.pages_in(0, @total))
+  claim every age in 0..=max_age {
+    @census[age] - @reuses[age] == count_idle(@cells.pages_in(0, @total), age)
+  }
+
+  claim @census.sum() == @total
+
+// Every page, in order, as it would be if it caught up now.
+pub spec fn Pages.each(self) -> List<Page> { @cells.pages_in(0, @total) }
 
 // All pages start in fast memory, and count as just used.
 pub fn Pages.new(total: PageCount) -> Pages {
+  claim result.total == total and every page in result.each() { page == just_used() }
+  claim every age in 0..=max_age {
+    result.reuses[age] == if age == 0 { total } else { 0 }
+  }
+
   var newborn = empty_histogram
   newborn[0] = total
-  Pages { total, reuses: newborn, census: newborn, cells: Cells.new(total) }
+  cells = Cells.new(total)
+  proof none_are_counted(cells.pages_in(0, total))
+  Pages { total, reuses: newborn, census: newborn, cells }
 }
 
 pub fn Pages.fast(self) -> Size {
   claim result + @slow == @total
+  claim result == @each().count(page => not page.is_slow)
+  claim @slow == @each().count(page => page.is_slow)
 
   @total - @slow
 }
@@ -46,7 +70,16 @@ pub fn Pages.fast(self) -> Size {
 // Uses the pages, and brings the slow ones back to fast memory. Returns how many those were.
 pub simd fn Pages.touch(edit self, range: Range) -> Size {
   require range.last < @total
+  claim @total == old @total and every i, page in @each() {
+    page == if range.has(i) { just_used() } else { (old self).each()[i] }
+  }
 
+  // Each of the pages that was slow is one fault, and each that was idle is recorded at its age.
+  claim result == count_slow((old self).each()[range.first..=range.last])
+  claim @slow == old @slow - result
+  claim records_reuses(old @reuses, @reuses, (old self).each()[range.first..=range.last])
+
+  prove @each()[range.first..=range.last] == @cells.pages_in(range.first, range.last + 1)
   slow_before = @slow
   _ = @walk(range, spares_slow: false)
   slow_before - @slow
@@ -55,14 +88,56 @@ pub simd fn Pages.touch(edit self, range: Range) -> Size {
 // Uses the pages, apart from the slow ones and some near them. Returns a range that has all those.
 pub simd fn Pages.touch_unless_slow(edit self, range: Range) -> Range? {
   require range.last < @total
+  claim @total == old @total and @slow == old @slow
+  claim every i in 0..@total {
+    @cells.has_walked(old @cells, i, range.first, range.last + 1, result)
+  }
 
   @walk(range, spares_slow: true)
 }
 
 inline fn Pages.walk(edit self, range: Range, spares_slow: Bool) -> Range? {
+  proved require range.last < @total
+  claim @total == old @total
+  claim every i in 0..@total {
+    @cells.has_walked(old @cells, i, range.first, range.last + 1, result)
+  }
+
+  claim if spares_slow {
+    @slow == old @slow
+  } else {
+    result is none
+      and (old @cells).counts_use(
+        range.first,
+        range.last + 1,
+        old @slow - @slow,
+        old @reuses,
+        @reuses,
+      )
+  }
+
   var at = range.first, spared: Range? = none, follows_use = false
   while at <= range.last {
+    invariant @total == old @total and range.first <= at <= range.last + 1
+    invariant if spared is some(left) {
+      spares_slow and left.first >= range.first and left.last < at
+    }
+
+    invariant every i in 0..@total { @cells.has_walked(old @cells, i, range.first, at, spared) }
+    invariant not follows_use
+      or at > range.last
+      or (@cells.begins_at(at) and at > 0 and @cells.page(at - 1) == just_used())
+    invariant if spares_slow {
+      @slow == old @slow
+    } else {
+      (old @cells).counts_use(range.first, at, old @slow - @slow, old @reuses, @reuses)
+    }
+
+    spec before = @cells
     step = @cells.step(at, range.last, spares_slow, follows_use, edit @reuses)
+    spec used_to = if step.is_used { step.end } else { at }
+    proof use_changes_counts(before, @cells, at, used_to)
+    proof counts_add_up(old @cells, before, range.first, at, used_to)
     @slow -= step.faults
     if not step.is_used {
       spared = Range { first: spared?.first else at, last: step.end - 1 }
@@ -87,9 +162,26 @@ pub fn Pages.prefetch(self, wanted: [PageUse]) -> Bool {
 // Uses the pages in order, and adds each fault to its touch's count.
 pub simd fn Pages.touch_each(edit self, wanted: [PageUse], edit faults: [Size]) {
   require every use in wanted { use.page < @total }
+  claim @total == old @total and every i, page in @each() {
+    page == if wanted.any(use => use.page == i) { just_used() } else { (old self).each()[i] }
+  }
 
-  for use in wanted {
+  claim faults.sum() + @slow == (old faults).sum() + old @slow
+
+  for done, use in wanted {
+    invariant @total == old @total and faults.sum() + @slow == (old faults).sum() + old @slow
+    invariant every i in 0..@total {
+      @cells.page(i)
+        == if wanted[..done].any(each => each.page == i) {
+          just_used()
+        } else {
+          (old @cells).page(i)
+        }
+    }
+
+    spec before = @cells
     fault = @cells.touch_page(use.page, edit @reuses)
+    proof use_changes_counts(before, @cells, use.page, use.page + 1)
     faults[use.touch] += fault
     @slow -= fault
   }
@@ -100,14 +192,32 @@ pub simd fn Pages.touch_each(edit self, wanted: [PageUse], edit faults: [Size]) 
 pub fn Pages.scan(edit self, threshold: Threshold?) -> Size {
   claim if threshold is none { result == 0 }
   claim @slow == old @slow + result and @total == old @total
+  claim every age in 0..=max_age { @reuses[age] == 0 }
+
+  // It moves exactly the fast pages that have reached the threshold.
+  claim every i, page in @each() { page == (old self).each()[i].after_scan(threshold) }
+  claim result == (old self).each().count(page => not page.is_slow and page.reaches(threshold))
+
+  // No page comes back by a scan. None leaves without a threshold, or while it's younger than that,
+  // or in the period of its use.
+  claim every i, was in (old self).each() {
+    @each()[i].is_slow == was.is_slow
+      or (threshold is some(age) and not was.is_slow and not was.is_used and @each()[i].age >= age)
+  }
 
   grow_older(edit @census, @reuses)
   @reuses = empty_histogram
-  @cells.scans.add(threshold)
+  @cells.scan(threshold)
+  spec before = (old @cells).pages_in(0, @total)
+  spec after = @cells.pages_in(0, @total)
+  proof scan_follows_rule(old @cells, @cells, threshold)
+  proof scan_changes_census(before, after, threshold, old @census, old @reuses, @census)
+  proof scan_changes_slow(before, after, threshold)
 
   // The slow pages are always the oldest, so either they're all among those that have reached the
   // threshold, or they include all of those.
   age = threshold else return 0
+  proof census_counts_from(after, @census, age)
   moved = max(count_from(@census, age) - @slow, 0)
   @slow += moved
   moved
@@ -115,6 +225,8 @@ pub fn Pages.scan(edit self, threshold: Threshold?) -> Size {
 
 // The pages that were used start again from 0, and the rest are a period older.
 simd fn grow_older(edit census: Histogram, reuses: Histogram) {
+  claim has_grown_older(old census, reuses, census)
+
   var unused = copy census
   for age in 0..=max_age { unused[age] -= reuses[age] }
   census[0] = reuses.sum()

@@ -25,3 +25,18 @@ pub spec fn Scans.explains(self, saved: Saved) -> Bool {
     and (not page.is_used or (page.age == 0 and not page.is_slow))
     and (not page.is_slow or page.age + missed >= min(@slow_after, max_age))
 }
+
+// Catching up doesn't change what a page stands for, and a page that's used then stands for itself.
+pub proof fn stays_caught_up(scans: Scans, saved: Saved) {
+  require scans.explains(saved)
+  claim scans.explains(scans.brought_up(saved))
+  claim scans.caught_up(scans.brought_up(saved)) == scans.caught_up(saved)
+  claim scans.explains(Saved { page: rules.just_used(), scan_count: scans.count })
+  claim scans.caught_up(Saved { page: rules.just_used(), scan_count: scans.count })
+    == rules.just_used()
+}
+
+// True if earlier scans have already moved all the pages that the next would at this threshold.
+pub spec fn Scans.is_ahead_of(self, threshold: Threshold?) -> Bool {
+  if threshold is some(age) { @slow_after < age } else { true }
+}

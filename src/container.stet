@@ -3,7 +3,7 @@ import ./ages { Threshold, faults_under, lowest_threshold, max_age }
 import ./pages { PageCount, Pages, Range }
 import ./policy { Policy, Seconds }
 import ./sieve { Sieve, Touch }
-import ./window { Window }
+import ./window { Ended, Window }
 
 pub type Container {
   pub readonly name: Text,
@@ -18,6 +18,7 @@ pub type Container {
   slow_page_seconds: i128 = 0,  // up to accounted_until
   accounted_until: Seconds,
 }
+  claim @window.length == @policy.window / @policy.period
 
 // How a container did over its whole life.
 pub data Summary {
@@ -75,13 +76,28 @@ pub fn Container.scan(edit self, now: Seconds) -> Size {
     every age in 1..=max_age { faults_under(@window.reuses, age) > @policy.fault_limit }
   }
 
+  // That's judged on the window's own periods, and the one that has just ended is the last of them.
+  claim @window.history
+    == old @window.history + [Ended { reuses: old @pages.reuses, faults: old @period_faults }]
+  claim every age in 1..=max_age {
+    faults_under(@window.reuses, age) == @window.faults_under(age)
+  }
+
+  // Exactly the pages that have reached the threshold move.
+  claim @pages.total == old @pages.total
+  claim every i, page in @pages.each() { page == (old @pages).each()[i].after_scan(@threshold) }
+  claim result == (old @pages).each().count(page => not page.is_slow and page.reaches(@threshold))
+
   // No page is moved without a threshold, or on the strength of less than a whole window.
   claim if @threshold is none or now - @started < @policy.window {
-    result == 0 and @pages.slow == old @pages.slow
+    result == 0
+      and @pages.slow == old @pages.slow
+      and every i, was in (old @pages).each() { @pages.each()[i].is_slow == was.is_slow }
   }
 
   @account_until(now)
   @end_period()
+  proof window.histogram_gives_faults(@window)
   has_whole_window = now - @started >= @policy.window
   @threshold = if has_whole_window {
     lowest_threshold(@window.reuses, @policy.fault_limit)

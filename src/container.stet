@@ -17,6 +17,7 @@ pub type Container {
   worst_window: Size = 0,
   slow_page_seconds: i128 = 0,  // up to accounted_until
   accounted_until: Seconds,
+  pub readonly latest_use: ProofOnly<Seconds>,  // of all those that it has been told of
 }
   claim @window.length == @policy.window / @policy.period
 
@@ -33,6 +34,8 @@ pub data Summary {
 }
 
 pub fn Container.new(name: Str, total: PageCount, now: Seconds, policy: Policy) -> Container {
+  claim result.latest_use == now
+
   Container {
     name,
     pages: Pages.new(total),
@@ -40,19 +43,25 @@ pub fn Container.new(name: Str, total: PageCount, now: Seconds, policy: Policy) 
     started: now,
     window: Window.new(policy.periods_per_window()),
     accounted_until: now,
+    latest_use: proof_only(now),
   }
 }
 
 pub fn Container.touch(edit self, now: Seconds, ranges: [Range]) {
   require every range in ranges { range.last < @pages.total }
+  claim @latest_use == max(old @latest_use, now)
 
+  @latest_use = proof_only(max(@latest_use, now))
   @account_until(now)
   for range in ranges { @period_faults += @pages.touch(range) }
 }
 
 // Applies touches that are all from the current period, in order of time.
 pub fn Container.touch_together(edit self, touches: [Touch], edit sieve: Sieve) {
+  claim @latest_use == latest_time(old @latest_use, touches)
+
   end = touches.last()?.time else return
+  @latest_use = proof_only(latest_time(@latest_use, touches))
 
   // This counts the slow pages as saved until the end, so each fault takes back the rest of that.
   @account_until(end)
@@ -62,9 +71,22 @@ pub fn Container.touch_together(edit self, touches: [Touch], edit sieve: Sieve) 
   }
 }
 
+pub spec fn latest_time(earlier: Seconds, touches: [Touch]) -> Seconds {
+  decreases touches.size
+  claim result >= earlier and every touch in touches { touch.time <= result }
+  claim result == earlier or any touch in touches { touch.time == result }
+
+  last = touches.last() else return earlier
+  max(latest_time(earlier, touches[..touches.size - 1]), last.time)
+}
+
 // Ends a period, picks the threshold, and moves the pages that have reached it. Returns how many it
 // moved.
 pub fn Container.scan(edit self, now: Seconds) -> Size {
+  // Decisions never use future accesses: it knows of no use at this time or later.
+  proved require @latest_use < now
+  claim @latest_use == old @latest_use
+
   // The threshold is the lowest that the window's histogram allows.
   claim if @threshold is some(chosen) {
     faults_under(@window.reuses, chosen) <= @policy.fault_limit

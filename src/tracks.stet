@@ -17,6 +17,7 @@ pub data Decision { time: Seconds, threshold: Threshold?, moved: Size, fast: Siz
 
 // `order` is the number of the line that started the container.
 type Running { order: Size, container: Container, next_scan: Int, last_event: Seconds }
+  claim @container.latest_use < @next_scan
 
 // Packed touches from one period, which wait so that they can be applied together.
 type Waiting {
@@ -42,6 +43,12 @@ pub type Track {
   pub readonly damage: BadLine? = none,
   pub readonly paused_at: Size? = none,  // the number of the line with such a start
 }
+  claim if @running is some(running) { running.next_scan % @policy.period == 0 }
+
+// True if the touches that are waiting all come before the next scan.
+spec fn Track.is_period_of(self, waiting: Waiting) -> Bool {
+  every touch in waiting.touches { @running is some(running) and touch.time < running.next_scan }
+}
 
 pub fn Track.new(policy: Policy, lists_decisions: Bool) -> Track {
   Track { policy, lists_decisions }
@@ -65,7 +72,11 @@ pub fn Track.replay(
   var before = lines_before, waiting = Waiting {}
   {
     for piece in batch {
+      invariant @is_period_of(waiting)
+
       for line in piece.lines_of(name_number) {
+        invariant @is_period_of(waiting)
+
         number = before + line.number
         if number < resumes_at { continue }
         if number > resumes_at and line.action is :start(total) and total > many_pages {
@@ -97,6 +108,8 @@ fn Track.add_line(
   edit waiting: Waiting,
 ) {
   from piece
+  proved require @is_period_of(waiting)
+  claim if succeeds { @is_period_of(waiting) }
 
   if line.action is not :packed_touch(_, _) or line.time >= (@running?.next_scan else 0) {
     @flush(edit waiting)
@@ -125,6 +138,9 @@ fn Track.add_line(
 }
 
 fn Track.flush(edit self, edit waiting: Waiting) {
+  proved require @is_period_of(waiting)
+  claim if succeeds { waiting.touches.is_empty() }
+
   edit running = @running else return
   running.container.touch_together(waiting.touches, edit waiting.sieve) catch _ {
     for i, touch in waiting.touches {
@@ -168,10 +184,14 @@ pub fn Track.stop(edit self, now: Seconds) {
 }
 
 fn first_scan_after(time: Seconds, policy: Policy) -> Int {
+  claim result > time and result % policy.period == 0
+
   (time / policy.period + 1) * policy.period
 }
 
 fn Track.advance_to(edit self, time: Seconds) {
+  claim if @running is some(running) { time < running.next_scan }
+
   edit running = @running else return
   if time < running.next_scan { return }
 
@@ -188,6 +208,18 @@ fn Track.advance_to(edit self, time: Seconds) {
 }
 
 fn Running.scan(edit self, time: Seconds) -> Decision? {
+  proved require time >= @next_scan
+  claim @next_scan == old @next_scan
+
+  // A decision that's listed is this scan's, and its counts are those of the pages themselves.
+  claim if result is some(decision) {
+    decision.time == time
+      and decision.threshold == @container.threshold
+      and decision.fast == @container.pages.each().count(page => not page.is_slow)
+      and decision.slow == @container.pages.each().count(page => page.is_slow)
+      and decision.fast + decision.slow == old @container.pages.total
+  }
+
   previous = @container.threshold
   moved = @container.scan(time)
   threshold = @container.threshold

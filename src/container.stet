@@ -50,25 +50,43 @@ pub fn Container.new(name: Str, total: PageCount, now: Seconds, policy: Policy) 
 pub fn Container.touch(edit self, now: Seconds, ranges: [Range]) {
   require every range in ranges { range.last < @pages.total }
   claim @latest_use == max(old @latest_use, now)
+  claim @follows_uses(old self)
 
   @latest_use = proof_only(max(@latest_use, now))
   @account_until(now)
-  for range in ranges { @period_faults += @pages.touch(range) }
+  for range in ranges {
+    invariant @follows_uses(old self)
+
+    @period_faults += @pages.touch(range)
+  }
 }
 
 // Applies touches that are all from the current period, in order of time.
 pub fn Container.touch_together(edit self, touches: [Touch], edit sieve: Sieve) {
   claim @latest_use == latest_time(old @latest_use, touches)
+  claim if succeeds { @follows_uses(old self) }
 
   end = touches.last()?.time else return
   @latest_use = proof_only(latest_time(@latest_use, touches))
 
   // This counts the slow pages as saved until the end, so each fault takes back the rest of that.
   @account_until(end)
-  for i, faults in sieve.apply(edit @pages, touches) {
+  each_touch = sieve.apply(edit @pages, touches)
+  for i, faults in each_touch {
+    invariant @period_faults == old @period_faults + each_touch[..i].sum()
+
     @period_faults += faults
     @slow_page_seconds -= i128(faults) * (end - touches[i].time)
   }
+}
+
+// Between scans, each page that leaves slow memory is one fault, and nothing else is. No page goes
+// there, and the window stays as it is.
+spec fn Container.follows_uses(self, before: Container) -> Bool {
+  @period_faults - before.period_faults == before.pages.slow - @pages.slow
+    and @pages.is_only_used(before.pages)
+    and @faults == before.faults
+    and @window.history == before.window.history
 }
 
 pub spec fn latest_time(earlier: Seconds, touches: [Touch]) -> Seconds {
@@ -86,6 +104,7 @@ pub fn Container.scan(edit self, now: Seconds) -> Size {
   // Decisions never use future accesses: it knows of no use at this time or later.
   proved require @latest_use < now
   claim @latest_use == old @latest_use
+  claim @faults + @period_faults == old @faults + old @period_faults
 
   // The threshold is the lowest that the window's histogram allows.
   claim if @threshold is some(chosen) {
@@ -131,6 +150,10 @@ pub fn Container.scan(edit self, now: Seconds) -> Size {
 }
 
 pub fn Container.stop(edit self, now: Seconds) -> Summary {
+  claim result.pages == @pages.total
+    and result.slow_pages == @pages.each().count(page => page.is_slow)
+  claim result.faults == old @faults + old @period_faults
+
   @account_until(now)
   @end_period()  // The faults since the last scan count too.
   Summary {

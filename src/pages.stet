@@ -45,6 +45,12 @@ pub type Pages {
 // Every page, in order, as it would be if it caught up now.
 pub spec fn Pages.each(self) -> List<Page> { @cells.pages_in(0, @total) }
 
+// True if every page is either as it was or just used.
+pub spec fn Pages.is_only_used(self, before: Pages) -> Bool {
+  @total == before.total
+    and every i, page in @each() { page == before.each()[i] or page == just_used() }
+}
+
 // All pages start in fast memory, and count as just used.
 pub fn Pages.new(total: PageCount) -> Pages {
   claim result.total == total and every page in result.each() { page == just_used() }
@@ -88,7 +94,7 @@ pub simd fn Pages.touch(edit self, range: Range) -> Size {
 // Uses the pages, apart from the slow ones and some near them. Returns a range that has all those.
 pub simd fn Pages.touch_unless_slow(edit self, range: Range) -> Range? {
   require range.last < @total
-  claim @total == old @total and @slow == old @slow
+  claim @is_only_used(old self) and @slow == old @slow
   claim every i in 0..@total {
     @cells.has_walked(old @cells, i, range.first, range.last + 1, result)
   }

@@ -40,6 +40,14 @@ pub fn Sieve.new() -> Sieve { Sieve {} }
 
 // Uses the touches' pages, and returns how many faults each caused.
 pub fn Sieve.apply(edit self, edit pages: Pages, touches: [Touch]) -> edit [Size] fails NoSuchPage {
+  @count_faults(edit pages, touches)
+  @faults[..]
+}
+
+fn Sieve.count_faults(edit self, edit pages: Pages, touches: [Touch]) {
+  claim pages.is_only_used(old pages)
+  claim if succeeds { @faults.sum() == old pages.slow - pages.slow }
+
   @sort_spans(touches, pages.total)
   @join_spans(edit pages)
   count = @sift(touches)
@@ -51,6 +59,8 @@ pub fn Sieve.apply(edit self, edit pages: Pages, touches: [Touch]) -> edit [Size
   @postponed.sort_by(span => span.touch)
   var done: Size = 0
   for span in @postponed {
+    invariant pages.is_only_used(old pages) and @faults.sum() == old pages.slow - pages.slow
+
     end = singles.partition_point(single => single.touch < span.touch)
     pages.touch_each(singles[done..end], edit @faults)
     @faults[span.touch] += pages.touch(Range { first: span.first, last: span.last })
@@ -58,7 +68,6 @@ pub fn Sieve.apply(edit self, edit pages: Pages, touches: [Touch]) -> edit [Size
   }
 
   pages.touch_each(singles[done..], edit @faults)
-  @faults[..]
 }
 
 // Leaves the touches' ranges in `sorted`, in order of their first pages.
@@ -93,10 +102,14 @@ simd fn Sieve.sort_spans(edit self, touches: [Touch], total: Size) {
 
 // Applies each group of ranges that overlap as one range, and leaves what that used in `covers`.
 fn Sieve.join_spans(edit self, edit pages: Pages) {
+  claim pages.is_only_used(old pages) and pages.slow == old pages.slow
+
   @covers.clear()
   @postponed.clear()
   var next: Size = 0
   while next < @sorted.size {
+    invariant pages.is_only_used(old pages) and pages.slow == old pages.slow
+
     (start, first) = (next, @sorted[next].first)
     var last = first
     while next < @sorted.size and @sorted[next].first <= last + 1 {

@@ -1,6 +1,8 @@
 // Numbers names from 0, with no gaps.
 
 pub type Names { numbers: Map<List<u8>, Size>, names: List<List<u8>> }
+  claim every name, number in @numbers { @names.get(number) == name }
+  claim every number, name in @names { @numbers.get(name) == number }
 
 pub fn Names.new() -> Names { Names { numbers: Map(), names: [] } }
 

@@ -2,6 +2,8 @@
 //
 // That's a line with single spaces around `touch` and the name, and pages of up to 8 digits. Any
 // other is left to the plain parser in events, which is also the one that says what's wrong.
+part proofs/packed
+
 import masks
 import ./pages { Range }
 import ./policy { Seconds }
@@ -60,6 +62,8 @@ pub type Packer {
 }
 
 pub fn Packer.new(text_size: Size) -> Packer {
+  claim result.is_between_lines()
+
   var packer = Packer {}
   packer.packed.numbers.reserve(text_size / 5)
   packer
@@ -68,6 +72,7 @@ pub fn Packer.new(text_size: Size) -> Packer {
 // Returns none unless the line at `at` begins as a usual touch does.
 pub inline fn heading(text: [u8], at: Size) -> Heading? {
   claim never panics
+  claim if result is some(found) { found.pages_at > at }
 
   time_end = word_end(text, at)
   verb = try text.le64(time_end)
@@ -96,6 +101,11 @@ inline fn word_end(text: [u8], from: Size) -> Size {
 // Adds the pages from `from` to the end of their line. If they aren't of the usual kind, or are too
 // near the end of the text, it adds nothing and returns none.
 pub inline fn Packer.add_line(edit self, text: [u8], from: Size) -> PackedLine? {
+  proved require @is_between_lines()
+  claim never panics
+  claim @is_between_lines()
+  claim if result is some(line) { from < line.end <= text.size }
+
   (first_number, first_range) = (@number_count(), @range_count)
   end = @add_blocks(text, from)
   if end is none or @number_count() == first_number or @number_count() > u32.max_value() {
@@ -116,9 +126,20 @@ inline fn Packer.number_count(self) -> Size { @packed.numbers.size + @word_count
 
 // Returns where the next line begins.
 inline fn Packer.add_blocks(edit self, text: [u8], from: Size) -> Size? {
+  proved require @is_between_lines()
+  claim never panics
+  claim @has_room() and @extends(old self)
+  claim if result is some(end) { from < end <= text.size and @has_whole_ranges(false) }
+
   // What the block before ended with: how many digits, and whether a dash.
   var at = from, digits_before = 0, dash_before: u64 = 0
   while max_digits <= at <= text.size - width - 2 {
+    invariant from <= at <= max(text.size, from) and 0 <= digits_before <= 64 and dash_before <= 1
+    invariant @has_room()
+      and @extends(old self)
+      and 2 * (@number_count() - (old self).number_count()) <= at - from
+    invariant @has_whole_ranges(digits_before > 0 or dash_before == 1)
+
     block = text[at - max_digits..at + width + 2]
     all_digits = masks.bitmask_x64(k => block[max_digits + k] -% '0' < 10)
     all_dashes = masks.bitmask_x64(k => block[max_digits + k] == '-')
@@ -132,8 +153,21 @@ inline fn Packer.add_blocks(edit self, text: [u8], from: Size) -> Size? {
     if misplaced | long_runs(digits) != 0 { return none }
     if digits_before + (~digits).trailing_zeros() > max_digits { return none }
 
+    proof masks_are_apart(all_digits, all_dashes)
+    proof numbers_end(digits, dashes, others, number_ends, digits_before > 0, dash_before)
+    spec before = self
     @add_ranges(dashes, number_ends)
     @add_words(block, number_ends)
+    prove @has_whole_ranges(is_open(digits, dashes, others)) by {
+      ranges_stay_whole(
+        before,
+        self,
+        digits_before > 0 or dash_before == 1,
+        is_open(digits, dashes, others),
+      )
+    }
+
+    prove ((~digits).leading_zeros() > 0) == (digits >> 63 == 1)
     if others != 0 {
       end = max_digits + others.trailing_zeros()
       if block[end] == '\n' { return at - max_digits + end + 1 }
@@ -156,14 +190,42 @@ inline fn long_runs(mask: u64) -> u64 {
 // This and `add_words` take a fixed number of steps for a usual block, as the end of a loop is hard
 // to predict. What they write past their counts is written over later.
 inline fn Packer.add_ranges(edit self, dashes: u64, number_ends: u64) {
+  proved require @has_room()
+    and @number_count() <= most_numbers - width
+    and @range_count <= @number_count()
+  claim never panics
+  claim @range_count == old @range_count + dashes.count_ones()
+    and @range_count <= @packed.ranges.size <= most_ranges
+  claim @packed.numbers == old @packed.numbers and @word_count == old @word_count
+  claim every i in 0..old @range_count { @packed.ranges[i] == (old @packed.ranges)[i] }
+  claim every i in old @range_count..@range_count {
+    @packed.ranges[i] <= @number_count() + before_last(dashes, number_ends)
+  }
+
   if @packed.ranges.size < @range_count + width { @packed.ranges.grow_by(words_at_once, 0) }
   (first, count) = (u32.wrap(@number_count()), dashes.count_ones())
   edit ranges = @packed.ranges[@range_count..@range_count + width]
 
   var left = dashes
-  for k in 0..3 { ranges[k] = first +% numbers_before(edit left, number_ends) }
+  spec most = first + before_last(dashes, number_ends)
+  for k in 0..3 {
+    invariant left & ~dashes == 0 and left.count_ones() == max(count - k, 0)
+    invariant every i in 0..min(k, count) { ranges[i] <= most }
+
+    proof takes_dash(left, dashes, number_ends)
+    ranges[k] = first +% numbers_before(edit left, number_ends)
+  }
+
   if count > 3 {
-    for k in 3..count { ranges[k] = first +% numbers_before(edit left, number_ends) }
+    for k in 3..count {
+      invariant left & ~dashes == 0 and left.count_ones() == count - k
+      invariant every i in 0..k { ranges[i] <= most }
+
+      proof takes_dash(left, dashes, number_ends)
+      prove left != 0
+      ranges[k] = first +% numbers_before(edit left, number_ends)
+      prove ranges[k] <= most
+    }
   }
 
   @range_count += count
@@ -171,6 +233,9 @@ inline fn Packer.add_ranges(edit self, dashes: u64, number_ends: u64) {
 
 // Takes the first of the dashes, and returns how many numbers end before it.
 inline fn numbers_before(edit dashes: u64, number_ends: u64) -> u32 {
+  claim dashes == old dashes & (old dashes -% 1)
+  claim result == (number_ends & (old dashes -% 1) & ~(old dashes)).count_ones()
+
   before = (dashes -% 1) & ~dashes
   dashes = masks.clear_first_set_bit(dashes)
   u32((number_ends & before).count_ones())
@@ -178,6 +243,11 @@ inline fn numbers_before(edit dashes: u64, number_ends: u64) -> u32 {
 
 inline fn Packer.add_words(edit self, block: [u8], number_ends: u64) {
   require block.size >= max_digits + width
+  proved require @word_count <= words_at_once + width and @number_count() <= most_numbers
+  claim never panics
+  claim @number_count() == (old self).number_count() + number_ends.count_ones()
+    and @word_count <= words_at_once + width
+  claim @packed.ranges == old @packed.ranges and @range_count == old @range_count
 
   if @word_count > words_at_once { @convert() }
   edit words = @words[@word_count..@word_count + width]
@@ -202,8 +272,18 @@ inline fn next_word(block: [u8], edit number_ends: u64) -> u64 {
 }
 
 simd fn Packer.convert(edit self) {
+  proved require @word_count <= words_at_once + width and @number_count() <= most_numbers
+  claim never panics
+  claim @packed.numbers.size == (old self).number_count() and @word_count == 0
+  claim @packed.ranges == old @packed.ranges and @range_count == old @range_count
+
   count = @number_count()
-  for at in 0..@word_count by 16 { @packed.numbers.extend(values(@words[at..at + 16])) }
+  for at in 0..@word_count by 16 {
+    invariant @packed.numbers.size == old @packed.numbers.size + at
+
+    @packed.numbers.extend(values(@words[at..at + 16]))
+  }
+
   @packed.numbers.truncate(count)
   @word_count = 0
 }
@@ -233,6 +313,9 @@ inline fn values(words: [u64]) -> [u32; 16] {
 
 // Returns none if a range ends before it begins, or runs on into another as in 1-2-3.
 pub fn Packer.finish(take self) -> Packed? {
+  proved require @is_between_lines()
+  claim never panics
+
   @convert()
   @packed.ranges.truncate(@range_count)
 

@@ -1,5 +1,7 @@
 // Some whole lines of a trace, parsed and sorted by container. Each piece can be parsed on a core
 // of its own, since it needs nothing from the lines before it.
+part proofs/pieces
+
 import ./damage { BadLine, Problem }
 import ./events { Malformed }
 import ./names { Names }
@@ -33,6 +35,9 @@ pub type Piece {
 }
 
 pub fn Piece.parse(text: [u8], known: Names) -> Piece {
+  // This covers both parsers, whatever the bytes.
+  claim never panics
+
   // Packing finds some damage only at the end, too late to say where it is.
   var piece = parse_packing(text, known) else parse_plainly(text, known)
   if piece.new_names.size() == 0 { piece.sort_lines(known.size()) }
@@ -40,8 +45,14 @@ pub fn Piece.parse(text: [u8], known: Names) -> Piece {
 }
 
 simd fn parse_packing(text: [u8], known: Names) -> Piece? {
+  claim never panics
+  claim if result is some(piece) { piece.has_names(known) }
+
   var piece = Piece { known_names: known.size() }, packer = Packer.new(text.size), at: Size = 0
   while at < text.size and piece.damage is none {
+    invariant piece.lines.size <= piece.line_count <= at <= text.size
+    invariant piece.has_names(known) and packer.is_between_lines()
+
     piece.line_count += 1
     if packed.heading(text, at) is some(heading)
         and heading.time >= piece.last_time
@@ -59,8 +70,13 @@ simd fn parse_packing(text: [u8], known: Names) -> Piece? {
 }
 
 fn parse_plainly(text: [u8], known: Names) -> Piece {
+  claim never panics
+  claim result.has_names(known)
+
   var piece = Piece { known_names: known.size() }, at: Size = 0
   while at < text.size and piece.damage is none {
+    invariant piece.lines.size <= piece.line_count <= at <= text.size and piece.has_names(known)
+
     piece.line_count += 1
     at = piece.add_line(text, at, known)
   }
@@ -68,8 +84,19 @@ fn parse_plainly(text: [u8], known: Names) -> Piece {
   piece
 }
 
+// True if each line's name is one that was known, or one of the piece's new ones.
+spec fn Piece.has_names(self, known: Names) -> Bool {
+  @known_names == known.size()
+    and every line in @lines { line.name < @known_names + @new_names.size() }
+}
+
 // Adds the line that begins at `at`, and returns where the next one does.
 fn Piece.add_line(edit self, text: [u8], at: Size, known: Names) -> Size {
+  proved require at < text.size and @lines.size <= at and @has_names(known)
+  claim never panics
+  claim at < result <= text.size and @has_names(known)
+  claim @line_count == old @line_count and @lines.size <= old @lines.size + 1
+
   (line, rest) = text[at..].cut('\n')
   @add_event(if rest is none { line } else { line.strip_suffix("\r") else line }, known) catch e {
     problem: Problem = match e {
@@ -127,11 +154,33 @@ pub fn Piece.add_names(edit self, edit names: Names) {
 // This is a counting sort, so each name's lines stay in order.
 fn Piece.sort_lines(edit self, name_count: Size) {
   var places = List<Size>.filled(name_count, 0), total = 0
-  for line in @lines { places[line.name] += 1 }
-  for edit place in places { total += replace(edit place, total) }
+  for done, line in @lines {
+    invariant places.size == name_count
+    invariant every name in 0..name_count { places[name] == count_named(@lines[..done], name) }
+
+    places[line.name] += 1
+  }
+
+  for done, edit place in places {
+    invariant places.size == name_count and total == count_below(@lines, done)
+    invariant every name in 0..name_count {
+      places[name]
+        == if name < done { count_below(@lines, name) } else { count_named(@lines, name) }
+    }
+
+    proof splits_at_name(@lines, done)
+    total += replace(edit place, total)
+  }
 
   var sorted = @lines
-  for line in @lines {
+  for done, line in @lines {
+    invariant places.size == name_count and sorted.size == @lines.size
+    invariant every name in 0..name_count {
+      places[name] == count_below(@lines, name) + count_named(@lines[..done], name)
+    }
+
+    proof splits_at_name(@lines, line.name)
+    proof is_still_to_come(@lines, done)
     sorted[places[line.name]] = line
     places[line.name] += 1
   }

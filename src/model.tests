@@ -4,8 +4,10 @@ import random
 import ./pieces { Piece }
 import ./policy { Policy }
 import ./replay { Replay }
+import ./runs { zone_size }
 
-type Action = start(pages: Int) | touch(first: Int, last: Int) | stop
+// A touch has the first and last page of each of its ranges.
+type Action = start(pages: Int) | touch(List<(Int, Int)>) | stop
 type Event { time: Int, name: Text, action: Action }
 
 // What a replay produces, as lines that are easy to compare.
@@ -63,8 +65,7 @@ fn Model.scan(edit self, now: Int, policy: Policy) -> Text? {
 
 fn Model.summary(self, end: Int, policy: Policy) -> Text {
   var worst = 0
-  for time in @fault_times {
-    from = time - time % policy.period
+  for from in Set.of(@fault_times.map(time => time - time % policy.period)) {
     worst = max(worst, @fault_times.count(other => from <= other < from + policy.window))
   }
 
@@ -94,7 +95,9 @@ fn modeled(events: [Event], policy: Policy) -> Results {
     edit model = models.last_where(each => each.name == event.name) else panic("it has started")
     match event.action {
       :start(_) => {}
-      :touch(first, last) => for page in first..=last { model.touch(now, page, policy) }
+      :touch(ranges) => for (first, last) in ranges {
+        for page in first..=last { model.touch(now, page, policy) }
+      }
       :stop => model.stopped = now
     }
   }
@@ -103,10 +106,20 @@ fn modeled(events: [Event], policy: Policy) -> Results {
   results
 }
 
+// A page at an even place on its line is written as a range of one.
+fn written(ranges: [(Int, Int)]) -> Text {
+  List
+    .filled_by(ranges.size, i => {
+      (first, last) = ranges[i]
+      if first == last and i % 2 == 1 { "{first}" } else { "{first}-{last}" }
+    })
+    .join(" ")
+}
+
 fn replayed(events: [Event], policy: Policy) -> Results {
   lines = events.map(event => match event.action {
     :start(pages) => "{event.time} start {event.name} {pages}\n"
-    :touch(first, last) => "{event.time} touch {event.name} {first}-{last}\n"
+    :touch(ranges) => "{event.time} touch {event.name} {written(ranges)}\n"
     :stop => "{event.time} stop {event.name}\n"
   })
 
@@ -145,7 +158,7 @@ fn any_trace(seed: Int, policy: Policy, long_gaps: Int) -> List<Event> {
       } else {
         first = rng.below(pages)
         last = min(first + rng.below(2) * rng.below(pages), pages - 1)
-        events.push(Event { time, name, action: :touch(first, last) })
+        events.push(Event { time, name, action: :touch([(first, last)]) })
       }
     } else {
       pages = if rng.chance(0.2) { rng.between(63, 70) } else { rng.between(1, 6) }
@@ -187,14 +200,91 @@ test "decisions never use future accesses" (seed: u32, choices: Choices, cut: u8
     == replayed(other, policy).decisions.filter(((time, _)) => time <= now)
 }
 
+// Makes a line of up to 100 pages and ranges. Most crowd around one page, so that stretches there
+// are split, spread and joined.
+fn any_wide_touch(edit rng: random.Rng, pages: Int) -> Action {
+  (center, reach) = (min(pages / 2, zone_size), 1 << rng.between(4, 10))
+  :touch(List.filled_by(1 + rng.below(100), _ => {
+    near = if rng.chance(0.1) { rng.below(pages) } else { center + rng.between(-reach, reach) }
+    first = near.clamp(0, pages - 1)
+    (first, min(first + if rng.chance(0.1) { rng.below(reach / 4) } else { 0 }, pages - 1))
+  }))
+}
+
+// Adds touches of the containers, whose names are their places in `sizes`, from `time` on.
+fn add_wide_touches(edit events: List<Event>, seed: Int, sizes: [Int], time: Int, policy: Policy) {
+  var rng = random.new(seed), now = time
+  for _ in 0..30 {
+    name = rng.below(sizes.size)
+    events.push(Event { time: now, name: "{name}", action: any_wide_touch(edit rng, sizes[name]) })
+    now += rng.below(2) * rng.below(2 * policy.period + 1)
+  }
+}
+
+fn wide_trace(seed: Int, sizes: [Int], policy: Policy) -> List<Event> {
+  var events =
+    List.filled_by(sizes.size, i => Event { time: 0, name: "{i}", action: :start(sizes[i]) })
+  add_wide_touches(edit events, seed, sizes, 0, policy)
+  events
+}
+
+// Wide lines need a higher limit than narrow ones, for the threshold to vary.
+fn Choices.wide_policy(self) -> Policy { Policy { ..@policy(), fault_limit: 4.pow(@limit) - 4 } }
+
+test "wide lines agree with the model" (seed: u32, choices: Choices, size: u8) {
+  events = wide_trace(seed, [100 + 10 * Int(size), 700], choices.wide_policy())
+  expect replayed(events, choices.wide_policy()) == modeled(events, choices.wide_policy())
+}
+
+test "containers of several zones agree with the model, in cells of one block and of several" {
+  set_time_limit(120s)
+  policy = Policy { period: 2, window: 4, fault_limit: 60 }
+  events = wide_trace(each(1, 2), [each(2 * zone_size + 1, 5 * zone_size + 1)], policy)
+  results = replayed(events, policy)
+  expect results == modeled(events, policy)
+  expect results.decisions.size > 5
+}
+
+// What happens from some moment on.
+type Future = silence | other_pages | every_page
+
+test "a large container's decisions are the same whatever comes next" (
+  seed: u32,
+  choices: Choices,
+  cut: u8,
+  future: Future,
+) {
+  (policy, sizes) = (choices.wide_policy(), [1000, 3 * zone_size, 1 << 22])
+  events = wide_trace(seed, sizes, policy)
+
+  // The futures part at the very time of a scan.
+  now = events[cut % events.size].time / policy.period * policy.period
+  var other = events.filter(event => event.time < now or event.action is :start(_))
+  match future {
+    :silence => {}
+    :other_pages => add_wide_touches(edit other, Int(seed) + 1, sizes, now, policy)
+    :every_page => for name, pages in sizes {
+      other.push(Event { time: now, name: "{name}", action: :touch([(0, pages - 1)]) })
+    }
+  }
+
+  // These keep the lines above far enough from the end of their piece to be packed.
+  for late in 0..8 {
+    other.push(Event { time: now + 500, name: "late-{late}", action: :start(1) })
+  }
+
+  expect replayed(events, policy).decisions.filter(((time, _)) => time <= now)
+    == replayed(other, policy).decisions.filter(((time, _)) => time <= now)
+}
+
 // The replay skips the end of a long silence, and the model doesn't.
 test "silences that end just as ages stop growing, or as a long window empties" {
   policy = Policy { period: 1, window: each(2, 255, 260), fault_limit: 0 }
   gap = each(254, 255, 256, 257, 260, 261, 262)
   events: List<Event> = [
     Event { time: 0, name: "a", action: :start(2) },
-    Event { time: 3, name: "a", action: :touch(0, 0) },
-    Event { time: 3 + gap, name: "a", action: :touch(0, 0) },
+    Event { time: 3, name: "a", action: :touch([(0, 0)]) },
+    Event { time: 3 + gap, name: "a", action: :touch([(0, 0)]) },
     Event { time: 8 + gap, name: "a", action: :stop },
   ]
 

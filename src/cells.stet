@@ -64,7 +64,14 @@ inline fn Cells.touch_page(edit self, page: Size, edit reuses: Histogram) -> Siz
 
   place = @find(page)
   if place % 2 == 1 {
-    return @step_in_block(place, page, page, false, edit reuses).faults
+    (index, k) = (@block_of(place, page), page % block_size)
+    edit block = @blocks[index]
+    block.catch_up(@scans)
+    spec current = block
+    proof block_caught_up(old self, page, page + 1, current)
+    fault = blocks.touch(edit block, k, k + 1, edit reuses)
+    proof block_was_used(old self, self, page, page + 1, current)
+    return fault
   }
 
   (zone, offset) = (page - page % zone_size, Offset(page % zone_size))

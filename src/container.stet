@@ -21,6 +21,11 @@ pub type Container {
 }
   claim @window.length == @policy.window / @policy.period
 
+  // A use can't get in without its time being noted in `latest_use`.
+  claim every method except [touch, touch_together, scan] {
+    identical(@pages, old @pages) and @latest_use == old @latest_use
+  }
+
 // How a container did over its whole life.
 pub data Summary {
   name: Text,

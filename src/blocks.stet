@@ -50,7 +50,6 @@ pub inline fn touch(edit block: Block, from: Size, to: Size, edit reuses: Histog
   var left = pages & ~block.used
   spec var done = List.filled(256, false)
   while left != 0 {
-    invariant done.size == 256
     invariant every k in 0..64 {
       has_bit(left, k) == (from <= k < to and not has_bit(block.used, k) and not done[row[k]])
     }
@@ -61,7 +60,6 @@ pub inline fn touch(edit block: Block, from: Size, to: Size, edit reuses: Histog
 
     age = block.ages[left.trailing_zeros()]
     same_age = masks.bitmask_x64(k => row[k] == age)
-    prove has_bit(left, left.trailing_zeros())
     proof mask_counts(left & same_age, touched, from, page => page.is_idle_at(age))
     spec done = done.with_item_at(age, true)
     reuses[age] += (left & same_age).count_ones()

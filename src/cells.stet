@@ -51,7 +51,6 @@ inline fn Cells.scan(edit self, threshold: Threshold?) {
   claim every page in 0..@total { @page(page) == (old self).page(page).after_scan(threshold) }
 
   @scans.add(threshold)
-  proof only_scans_changed(old self, self)
 }
 
 inline fn Cells.prefetch(self, page: Size) { @stretches.prefetch(@places[page >> @cell_bits] / 2) }
@@ -75,7 +74,6 @@ inline fn Cells.touch_page(edit self, page: Size, edit reuses: Histogram) -> Siz
   }
 
   (zone, offset) = (page - page % zone_size, Offset(page % zone_size))
-  proof finds_stretch(self, page)
   edit stretch = @stretches[place / 2]
   stretch.catch_up(@scans)
   spec current = stretch
@@ -123,7 +121,6 @@ inline fn Cells.step_in_block(
   claim @follows_stride(old self, at, last, spares_slow, result, old reuses, reuses)
 
   end = min(at | (block_size - 1), last) + 1
-  prove end == min(at - at % block_size + block_size, last + 1)
   from = at % block_size
   to = from + (end - at)
   index = @block_of(place, at)
@@ -133,7 +130,6 @@ inline fn Cells.step_in_block(
   proof block_caught_up(old self, at, end, current)
   if spares_slow and blocks.has_slow(block, from, to) {
     proof block_was_used(old self, self, at, at, current)
-    proof block_ends(self, at, end)
     return Stride { end, is_used: false, faults: 0 }
   }
 
@@ -202,11 +198,6 @@ inline fn Cells.assign(edit self, from: Size, to: Size, place: Place) {
   }
 
   @places[from >> @cell_bits..((to - 1) >> @cell_bits) + 1].fill(place)
-  prove every page in 0..@total {
-    (from <= page < to) == (from >> @cell_bits <= page >> @cell_bits <= (to - 1) >> @cell_bits)
-  } by {
-    cases @cell_bits
-  }
 }
 
 // Drops a stretch that was all used, along with the page before it, whose run can take its pages.
@@ -225,13 +216,11 @@ inline fn Cells.join_to_previous(edit self, place: Place, zone: Size) {
   proof stretch_ends(self, place, zone)
   if previous % 2 == 1 { return }
 
-  proof finds_stretch(self, zone + start - 1)
   prove @has_stretch(previous, zone) and @stretch(previous).end() == start
   @stretches[previous / 2].extend(end)
   @assign(zone + start, zone + end, previous)
   @spare_stretches.push(place)
   proof stretches_were_joined(old self, self, place, previous, zone)
-  proof stretch_ends(self, previous, zone)
 }
 
 // Sees that a stretch isn't full.
@@ -272,7 +261,6 @@ inline fn Cells.split(edit self, place: Place, zone: Size, cut: Offset) -> Place
     ((old self).place_of(page) == place) == (@place_of(page) == place or @place_of(page) == result)
   }
 
-  proof spare_is_free(self, place, zone)
   rest = @stretches[place / 2].split_off(cut)
   other = @spare_stretches.pop() else Place(2 * @stretches.size)
   if other / 2 == @stretches.size { @stretches.push(rest) } else { @stretches[other / 2] = rest }

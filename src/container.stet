@@ -59,11 +59,7 @@ pub fn Container.touch(edit self, now: Seconds, ranges: [Range]) {
 
   @latest_use = proof_only(max(@latest_use, now))
   @account_until(now)
-  for range in ranges {
-    invariant @follows_uses(old self)
-
-    @period_faults += @pages.touch(range)
-  }
+  for range in ranges { @period_faults += @pages.touch(range) }
 }
 
 // Applies touches that are all from the current period, in order of time.
@@ -78,8 +74,6 @@ pub fn Container.touch_together(edit self, touches: [Touch], edit sieve: Sieve) 
   @account_until(end)
   each_touch = sieve.apply(edit @pages, touches)
   for i, faults in each_touch {
-    invariant @period_faults == old @period_faults + each_touch[..i].sum()
-
     @period_faults += faults
     @slow_page_seconds -= i128(faults) * (end - touches[i].time)
   }

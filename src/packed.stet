@@ -222,9 +222,7 @@ inline fn Packer.add_ranges(edit self, dashes: u64, number_ends: u64) {
       invariant every i in 0..k { ranges[i] <= most }
 
       proof takes_dash(left, dashes, number_ends)
-      prove left != 0
       ranges[k] = first +% numbers_before(edit left, number_ends)
-      prove ranges[k] <= most
     }
   }
 
@@ -278,11 +276,7 @@ simd fn Packer.convert(edit self) {
   claim @packed.ranges == old @packed.ranges and @range_count == old @range_count
 
   count = @number_count()
-  for at in 0..@word_count by 16 {
-    invariant @packed.numbers.size == old @packed.numbers.size + at
-
-    @packed.numbers.extend(values(@words[at..at + 16]))
-  }
+  for at in 0..@word_count by 16 { @packed.numbers.extend(values(@words[at..at + 16])) }
 
   @packed.numbers.truncate(count)
   @word_count = 0

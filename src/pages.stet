@@ -68,7 +68,6 @@ pub fn Pages.new(total: PageCount) -> Pages {
 pub fn Pages.fast(self) -> Size {
   claim result + @slow == @total
   claim result == @each().count(page => not page.is_slow)
-  claim @slow == @each().count(page => page.is_slow)
 
   @total - @slow
 }
@@ -85,7 +84,6 @@ pub simd fn Pages.touch(edit self, range: Range) -> Size {
   claim @slow == old @slow - result
   claim records_reuses(old @reuses, @reuses, (old self).each()[range.first..=range.last])
 
-  prove @each()[range.first..=range.last] == @cells.pages_in(range.first, range.last + 1)
   slow_before = @slow
   _ = @walk(range, spares_slow: false)
   slow_before - @slow
@@ -175,7 +173,6 @@ pub simd fn Pages.touch_each(edit self, wanted: [PageUse], edit faults: [Size]) 
   claim faults.sum() + @slow == (old faults).sum() + old @slow
 
   for done, use in wanted {
-    invariant @total == old @total and faults.sum() + @slow == (old faults).sum() + old @slow
     invariant every i in 0..@total {
       @cells.page(i)
         == if wanted[..done].any(each => each.page == i) {
@@ -216,7 +213,6 @@ pub fn Pages.scan(edit self, threshold: Threshold?) -> Size {
   @cells.scan(threshold)
   spec before = (old @cells).pages_in(0, @total)
   spec after = @cells.pages_in(0, @total)
-  proof scan_follows_rule(old @cells, @cells, threshold)
   proof scan_changes_census(before, after, threshold, old @census, old @reuses, @census)
   proof scan_changes_slow(before, after, threshold)
 

@@ -51,7 +51,6 @@ simd fn parse_packing(text: [u8], known: Names) -> Piece? {
   var piece = Piece { known_names: known.size() }, packer = Packer.new(text.size), at: Size = 0
   while at < text.size and piece.damage is none {
     invariant piece.lines.size <= piece.line_count <= at <= text.size
-    invariant piece.has_names(known) and packer.is_between_lines()
 
     piece.line_count += 1
     if packed.heading(text, at) is some(heading)
@@ -75,8 +74,6 @@ fn parse_plainly(text: [u8], known: Names) -> Piece {
 
   var piece = Piece { known_names: known.size() }, at: Size = 0
   while at < text.size and piece.damage is none {
-    invariant piece.lines.size <= piece.line_count <= at <= text.size and piece.has_names(known)
-
     piece.line_count += 1
     at = piece.add_line(text, at, known)
   }
@@ -155,7 +152,6 @@ pub fn Piece.add_names(edit self, edit names: Names) {
 fn Piece.sort_lines(edit self, name_count: Size) {
   var places = List<Size>.filled(name_count, 0), total = 0
   for done, line in @lines {
-    invariant places.size == name_count
     invariant every name in 0..name_count { places[name] == count_named(@lines[..done], name) }
 
     places[line.name] += 1
@@ -174,7 +170,6 @@ fn Piece.sort_lines(edit self, name_count: Size) {
 
   var sorted = @lines
   for done, line in @lines {
-    invariant places.size == name_count and sorted.size == @lines.size
     invariant every name in 0..name_count {
       places[name] == count_below(@lines, name) + count_named(@lines[..done], name)
     }

@@ -91,7 +91,6 @@ inline fn Runs.count_before(self, offset: Offset) -> Int {
 
   starts = @starts
   before = masks.bitmask_x32(k => starts[k] < offset)
-  proof low_bits_count(before)
   before.count_ones()
 }
 
@@ -104,7 +103,6 @@ inline fn Runs.find(self, page: Offset) -> Int {
 
   starts = @starts
   begun = masks.bitmask_x32(k => starts[k] <= page)
-  proof low_bits_count(begun)
   begun.count_ones() - 1
 }
 
@@ -136,8 +134,6 @@ pub inline fn Runs.touch_page(edit self, page: Offset, edit reuses: Histogram) -
   claim records_reuses(old reuses, reuses, (old self).pages_in(page, page + 1))
 
   run = @find(page)
-  prove run == run_of(@starts, page)
-  prove @pages_in(page, page + 1) == [@idle.saved(run).page]
   if (@idle.used >> run) & 1 == 1 { return 0 }
 
   reuses[@idle.ages[run]] += 1
@@ -162,10 +158,6 @@ pub inline fn Runs.touch(edit self, from: Offset, to: Offset, edit reuses: Histo
   }
 
   reused = u64(masks.bitmask_x32(k => sizes[k] > 0))
-  prove every k in 0..lanes {
-    sizes[k] == if has_bit(@idle.used, k) { 0 } else { overlap(self, k, from, to) }
-  }
-
   add_by_age(reused, sizes, @idle.ages, edit reuses)
   faults = add_up(reused & @idle.slow, sizes)
   proof sizes_count_slow(self, from, to, sizes, reused & @idle.slow)
@@ -258,28 +250,14 @@ inline fn Runs.mark_used(edit self, from: Offset, to: Offset) {
 
   spec was = old self
   prove place <= next + 1 and place <= lanes - 3
-  prove every k in 0..lanes {
-    @starts[k]
-      == if k < place {
-        was.starts[k]
-      } else if k == place {
-        from
-      } else {
-        max(was.starts[min(k - place - 1 + next, lanes - 1)], to)
-      }
-  }
 
+  // The runs before the new one stay in their lanes, and those from `next` on follow it.
   prove every k in 0..place { @idle.saved(k) == was.idle.saved(k) }
   prove every k in place + 1..lanes {
     k - place - 1 + next >= lanes or @idle.saved(k) == was.idle.saved(k - place - 1 + next)
   }
 
-  prove @idle.saved(place) == Saved { page: just_used(), scan_count: was.idle.scan_count }
   prove @spans(was.start(), was.end())
-  prove every page in was.start()..from {
-    run_of(@starts, page) == run_of(was.starts, page) and run_of(@starts, page) < place
-  }
-
   prove every page in from..to { run_of(@starts, page) == place }
   prove every page in to..was.end() {
     run_of(was.starts, page) >= next
@@ -334,10 +312,6 @@ pub inline fn Runs.extend(edit self, end: Offset) {
   }
 
   @starts = starts
-  prove @spans((old self).start(), end)
-  prove every page in @start()..end {
-    run_of(@starts, page) == run_of(old @starts, min(page, old_end - 1))
-  }
 }
 
 // Removes the pages from `at` on, and returns them.
@@ -356,12 +330,6 @@ pub inline fn Runs.split_off(edit self, at: Offset) -> Runs {
   for k in 0..lanes { after[k] = max(after[k], at) }
   @starts = before
   rest.starts = after
-  prove @spans((old self).start(), at) and rest.spans(at, (old self).end())
-  prove every page in @start()..at { run_of(@starts, page) == run_of(old @starts, page) }
-  prove every page in at..rest.end() {
-    run_of(old @starts, page) >= first
-      and run_of(rest.starts, page) == run_of(old @starts, page) - first
-  }
 
   rest
 }
@@ -379,8 +347,6 @@ pub inline fn Runs.join_alike(edit self) {
   // This goes from the last to the first, so that the lanes that are still to do stay in place.
   var alike = same_age & ~differs & places_before(@size())
   while alike != 0 {
-    invariant @spans((old self).start(), (old self).end())
-    invariant every page in @start()..@end() { @saved(page) == (old self).saved(page) }
     invariant every k in 0..64 {
       if has_bit(alike, k) { 0 < k < lanes - 1 and @idle.saved(k) == @idle.saved(k - 1) }
     }
@@ -400,10 +366,6 @@ inline fn Runs.drop_run(edit self, run: Int) {
   claim every k in 0..run { @idle.saved(k) == (old @idle).saved(k) }
 
   @move_runs(run + 1, run)
-  prove @spans((old self).start(), (old self).end())
-  prove every page in @start()..@end() {
-    run_of(@starts, page) == run_of(old @starts, page) - Int(run_of(old @starts, page) >= run)
-  }
 }
 
 // Returns `n` pages from `first` on, each with a place of its own. Any past the end count as used.
@@ -416,7 +378,6 @@ pub fn Runs.spread<n>(self, first: Size) -> Idle<n> {
 
   var pages = Idle { ages: [u8(0); n], used: all_places, slow: 0, scan_count: @idle.scan_count }
   for run in 0..@size() {
-    invariant run < lanes and pages.scan_count == @idle.scan_count
     invariant every k in 0..n {
       if first + k >= @starts[run] {
         has_bit(pages.used, k) and not has_bit(pages.slow, k)

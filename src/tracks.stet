@@ -72,9 +72,8 @@ pub fn Track.replay(
   var before = lines_before, waiting = Waiting {}
   {
     for piece in batch {
-      invariant @is_period_of(waiting)
-
       for line in piece.lines_of(name_number) {
+        // A touch that waits can't be from after the scan that it will be applied before.
         invariant @is_period_of(waiting)
 
         number = before + line.number

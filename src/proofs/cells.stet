@@ -197,42 +197,20 @@ proof fn finds_stretch(cells: Cells, page: Int) {
 proof fn stretch_ends(cells: Cells, place: Int, zone: Int) {
   require cells.has_stretches(), cells.has_stretch(place, zone)
   claim cells.begins_at(zone + cells.stretch(place).end())
-
-  end = zone + cells.stretch(place).end()
-  prove cells.place_of(end - 1) == place
-  if end < cells.total and cells.place_of(end) % 2 == 0 { finds_stretch(cells, end) }
 }
 
 proof fn same_block(cells: Cells, a: Int, b: Int) {
   require a >= 0, b >= 0, a / block_size == b / block_size
   claim cells.place_of(a) == cells.place_of(b) and cells.index_of(a) == cells.index_of(b)
-
-  prove a >> cells.cell_bits == b >> cells.cell_bits by { cases cells.cell_bits }
-
-  place = cells.place_of(a)
-  prove block_index(place, a, cells.cell_bits) == block_index(place, b, cells.cell_bits) by {
-    cases cells.cell_bits
-  }
 }
 
 proof fn block_ends(cells: Cells, at: Int, end: Int) {
   require cells.has_stretches(), 0 <= at < end <= cells.total, cells.place_of(at) % 2 == 1
   require (end - 1) / block_size == at / block_size
   claim cells.begins_at(end)
-
-  same_block(cells, at, end - 1)
-  if end < cells.total and cells.place_of(end) % 2 == 0 { finds_stretch(cells, end) }
 }
 
 // Changes that leave the table alone.
-
-proof fn only_scans_changed(before: Cells, after: Cells) {
-  require before.is_laid_out(), identical(after, Cells { ..before, scans: after.scans })
-  claim after.is_laid_out()
-  claim every page in 0..after.total {
-    after.saved(page) == before.saved(page) and after.has_room(page) == before.has_room(page)
-  }
-}
 
 proof fn stretch_changed(before: Cells, after: Cells, place: Int, zone: Int) {
   require before.is_laid_out(), before.has_stretch(place, zone), after.edits_stretch(before, place)
@@ -249,14 +227,11 @@ proof fn stretch_changed(before: Cells, after: Cells, place: Int, zone: Int) {
   }
 
   prove every page in 0..after.total { after.place_of(page) == before.place_of(page) }
-  prove after.has_spares()
   prove after.has_blocks()
   prove every page in 0..after.total {
     if after.place_of(page) % 2 == 0 {
       after.has_stretch(after.place_of(page), page - page % zone_size)
     }
-  } by {
-    finds_stretch(before, page)
   }
 }
 
@@ -289,8 +264,6 @@ proof fn stretch_caught_up(cells: Cells, place: Int, zone: Int, current: Runs, f
   prove every page in current.start()..current.end() {
     cells.saved(zone + page) == cells.stretch(place).saved(page)
   }
-
-  prove every page in zone + from..zone + to { cells.page(page) == current.saved(page - zone).page }
 }
 
 proof fn stretch_was_used(
@@ -375,7 +348,6 @@ proof fn block_was_used(before: Cells, after: Cells, at: Int, end: Int, current:
     after.scans.explains(after.saved(page))
       and after.page(page) == if at <= page < end { just_used() } else { before.page(page) }
   } by {
-    idle.stays_caught_up(before.scans, before.saved(page))
     if page / block_size == at / block_size {
       same_block(before, at, page)
     } else {
@@ -402,19 +374,12 @@ proof fn starts_valid(cells: Cells) {
   claim cells.is_valid()
   claim every page in 0..cells.total { cells.page(page) == just_used() }
 
-  prove every page in 0..cells.total { cells.place_of(page) == 2 * (page / zone_size) } by {
-    cases cells.cell_bits
-  }
+  prove every page in 0..cells.total { cells.place_of(page) == 2 * (page / zone_size) }
 
-  prove every i in 0..cells.stretches.size + 1 { starts_cell(i * zone_size, cells.cell_bits) } by {
-    cases cells.cell_bits
-  }
+  prove every i in 0..cells.stretches.size + 1 { starts_cell(i * zone_size, cells.cell_bits) }
 
   prove every page in 0..cells.total {
     cells.has_stretch(cells.place_of(page), page - page % zone_size)
-  } by {
-    prove starts_cell(page / zone_size * zone_size, cells.cell_bits)
-      and starts_cell((page / zone_size + 1) * zone_size, cells.cell_bits)
   }
 }
 
@@ -436,27 +401,12 @@ proof fn cuts_between_cells(
   claim start < cut < end and starts_cell(zone + cut, bits) by { cases bits }
 }
 
-// A stretch whose pages stay where they are is still in the table.
-proof fn stretch_stays(before: Cells, after: Cells, place: Int, zone: Int) {
-  require before.has_stretch(place, zone), after.is_like(before), place / 2 < after.stretches.size
-  require after.stretch(place) == before.stretch(place)
-  require every page in 0..after.total {
-    (after.place_of(page) == place) == (before.place_of(page) == place)
-  }
-
-  claim after.has_stretch(place, zone)
-}
-
 proof fn keeps_stretch(before: Cells, after: Cells, place: Int, other: Int, zone: Int) {
   require before.has_stretch(other, zone),
     other != place,
     after.has_stretches(),
     after.rearranges(before, place)
   claim after.has_stretch(other, zone) and after.stretch(other) == before.stretch(other)
-
-  first = zone + before.stretch(other).start()
-  prove after.stays(before, first)
-  finds_stretch(after, first)
 }
 
 proof fn blocks_stay(before: Cells, after: Cells) {
@@ -520,10 +470,7 @@ proof fn stretches_were_joined(
       after.has_stretch(after.place_of(page), page - page % zone_size)
     }
   } by {
-    if after.place_of(page) != previous {
-      finds_stretch(before, page)
-      stretch_stays(before, after, after.place_of(page), page - page % zone_size)
-    }
+    if after.place_of(page) != previous { finds_stretch(before, page) }
   }
 
   prove before.place_of(start - 1) == previous
@@ -573,16 +520,13 @@ proof fn stretch_was_split(
   }
 
   prove other % 2 == 0
-  prove every page in 0..after.total { before.place_of(page) != other } by {
-    if before.place_of(page) % 2 == 0 { finds_stretch(before, page) }
-  }
+  prove every page in 0..after.total { before.place_of(page) != other }
 
   blocks_stay(before, after)
   prove every j in 0..after.spare_stretches.size {
     after.spare_stretches[j] == before.spare_stretches[j] and after.spare_stretches[j] != other
   }
 
-  prove after.has_spares()
   prove after.has_stretch(place, zone)
   prove after.has_stretch(other, zone)
   prove every page in 0..after.total {
@@ -590,24 +534,10 @@ proof fn stretch_was_split(
       after.has_stretch(after.place_of(page), page - page % zone_size)
     }
   } by {
-    if before.place_of(page) != place {
-      finds_stretch(before, page)
-      stretch_stays(before, after, after.place_of(page), page - page % zone_size)
-    }
+    if before.place_of(page) != place { finds_stretch(before, page) }
   }
 
-  prove every page in 0..after.total {
-    before.place_of(page) == place or after.stays(before, page)
-  } by {
-    if before.place_of(page) % 2 == 0 { finds_stretch(before, page) }
-  }
-}
-
-proof fn spare_is_free(cells: Cells, place: Int, zone: Int) {
-  require cells.has_spares(), cells.has_stretch(place, zone)
-  claim every spare in cells.spare_stretches {
-    spare != place and spare / 2 != place / 2 and spare / 2 < cells.stretches.size
-  }
+  prove every page in 0..after.total { before.place_of(page) == place or after.stays(before, page) }
 }
 
 proof fn new_blocks(bits: CellBits, count: Int, start: Int, page: Int) {
@@ -616,12 +546,10 @@ proof fn new_blocks(bits: CellBits, count: Int, start: Int, page: Int) {
     starts_cell(start, bits),
     0 <= start <= page < start + (1 << bits)
   claim block_index(2 * (count * block_size / (1 << bits)) + 1, page, bits)
-      == count + (page - start) / block_size by {
-    cases bits
-  }
+    == count + (page - start) / block_size
 
-  claim start % block_size == 0 and (1 << bits) % block_size == 0 by { cases bits }
-  claim starts_cell((count + (1 << bits) / block_size) * block_size, bits) by { cases bits }
+  claim start % block_size == 0 and (1 << bits) % block_size == 0
+  claim starts_cell((count + (1 << bits) / block_size) * block_size, bits)
 }
 
 proof fn stretch_was_spread(
@@ -654,7 +582,6 @@ proof fn stretch_was_spread(
   claim after.is_laid_out() and after.rearranges(before, place)
 
   (start, end) = (zone + before.stretch(place).start(), zone + before.stretch(place).end())
-  prove starts_cell(before.blocks.size * block_size, before.cell_bits)
   new_blocks(before.cell_bits, before.blocks.size, start, start)
   prove every page in start..end {
     after.index_of(page) == before.blocks.size + (page - start) / block_size
@@ -670,14 +597,12 @@ proof fn stretch_was_spread(
   }
 
   prove after.has_blocks()
-  prove after.has_spares()
   prove every page in 0..after.total {
     if after.place_of(page) % 2 == 0 {
       after.has_stretch(after.place_of(page), page - page % zone_size)
     }
   } by {
     finds_stretch(before, page)
-    stretch_stays(before, after, after.place_of(page), page - page % zone_size)
   }
 
   prove every page in start..end { after.saved(page) == before.saved(page) } by {

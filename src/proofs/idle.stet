@@ -35,8 +35,3 @@ pub proof fn stays_caught_up(scans: Scans, saved: Saved) {
   claim scans.caught_up(Saved { page: rules.just_used(), scan_count: scans.count })
     == rules.just_used()
 }
-
-// True if earlier scans have already moved all the pages that the next would at this threshold.
-pub spec fn Scans.is_ahead_of(self, threshold: Threshold?) -> Bool {
-  if threshold is some(age) { @slow_after < age } else { true }
-}

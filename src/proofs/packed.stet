@@ -41,25 +41,15 @@ spec fn before_last(dashes: u64, number_ends: u64) -> Int {
 
 proof fn counts_split(mask: u64, part: u64) {
   claim mask.count_ones() == (mask & part).count_ones() + (mask & ~part).count_ones()
-
-  prove every n in 0..=64 {
-    count_ones(mask, n) == count_ones(mask & part, n) + count_ones(mask & ~part, n)
-  }
 }
 
 proof fn subset_counts(some_bits: u64, mask: u64) {
   require some_bits & ~mask == 0
   claim some_bits.count_ones() <= mask.count_ones()
-
-  counts_split(mask, some_bits)
-  prove mask & some_bits == some_bits
 }
 
 proof fn clearing_counts(mask: u64) {
   claim (mask & (mask -% 1)).count_ones() + Int(mask != 0) == mask.count_ones()
-
-  counts_split(mask, mask -% 1)
-  prove (mask & ~(mask -% 1)).count_ones() == Int(mask != 0) by bits
 }
 
 proof fn masks_are_apart(a: u64, b: u64) {
@@ -117,7 +107,6 @@ proof fn numbers_end(
   prove not (after_digit or dash_before == 1)
     or number_ends != 0
     or is_open(digits, dashes, others) by bits
-  clearing_counts(number_ends)
 }
 
 spec fn is_open(digits: u64, dashes: u64, others: u64) -> Bool {

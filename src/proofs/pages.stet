@@ -63,29 +63,8 @@ spec fn is_scan(before: [Page], after: [Page], threshold: Threshold?) -> Bool {
       or every page in before { page.is_slow or not page.reaches(threshold) })
 }
 
-proof fn scan_follows_rule(before: Cells, after: Cells, threshold: Threshold?) {
-  require before.is_valid()
-  require every page in 0..before.total {
-    after.page(page) == before.page(page).after_scan(threshold)
-  }
-
-  claim is_scan(before.pages_in(0, before.total), after.pages_in(0, before.total), threshold)
-
-  prove every page in before.pages_in(0, before.total) {
-    if before.scans.is_ahead_of(threshold) {
-      page.is_slow or not page.reaches(threshold)
-    } else {
-      not page.is_slow or page.reaches(threshold)
-    }
-  }
-}
-
 spec fn count_idle_from(pages: [Page], age: Int) -> Int {
   pages.count(page => not page.is_used and page.age >= age)
-}
-
-proof fn splits_at_age(pages: [Page], age: Int) {
-  claim count_idle_from(pages, age) == count_idle(pages, age) + count_idle_from(pages, age + 1)
 }
 
 // The counts for each age add up to the count of the idle pages, from any age on.
@@ -95,10 +74,7 @@ proof fn counts_from(pages: [Page], census: Histogram, reuses: Histogram, from: 
   decreases max_age + 1 - from
   claim census[from..].sum() - reuses[from..].sum() == count_idle_from(pages, from)
 
-  if from <= max_age {
-    counts_from(pages, census, reuses, from + 1)
-    splits_at_age(pages, from)
-  }
+  if from <= max_age { counts_from(pages, census, reuses, from + 1) }
 }
 
 proof fn census_counts_from(pages: [Page], census: Histogram, from: Int) {
@@ -156,7 +132,6 @@ proof fn scan_changes_census(
     scan_changes_age(before, after, threshold, age)
   }
 
-  prove every page in after { not page.is_used and 0 <= page.age <= max_age }
   census_counts_from(after, grown, 0)
 }
 
@@ -192,10 +167,4 @@ proof fn scan_changes_slow(before: [Page], after: [Page], threshold: Threshold?)
     }
 
   scan_splits_counts(before, after, threshold)
-  prove before.count(page => page.is_slow and page.reaches(threshold)) <= count_slow(before)
-  if every page in before { not page.is_slow or page.reaches(threshold) } {
-    count_same(before, page => page.is_slow and page.reaches(threshold), page => page.is_slow)
-  } else {
-    prove count_moved(before, threshold) == 0
-  }
 }

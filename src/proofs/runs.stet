@@ -13,14 +13,6 @@ spec fn run_of(starts: [Offset; lanes], page: Int) -> Int {
   (starts.find_where(start => start > page) else lanes) - 1
 }
 
-// If only a mask's lowest bits are set, their count says which.
-proof fn low_bits_count(mask: u32) {
-  claim mask.count_ones() <= lanes
-  claim if every k in 1..lanes { has_bit(mask, k - 1) or not has_bit(mask, k) } {
-    every k in 0..lanes { has_bit(mask, k) == (k < mask.count_ones()) }
-  } by bits
-}
-
 spec fn total_in(mask: u64, sizes: [Offset; lanes]) -> Int {
   range_list(0, lanes).sum(k => if has_bit(mask, k) { sizes.get(k) else 0 } else { 0 })
 }
@@ -61,8 +53,6 @@ proof fn count_by_runs(
   if end > 0 {
     count_by_runs(runs, from, to, end - 1, test, size)
     (a, b) = (cut_start(runs, end - 1, from, to), cut_start(runs, end, from, to))
-    prove every page in a..b { run_of(runs.starts, page) == end - 1 }
-    prove runs.pages_in(from, b) == runs.pages_in(from, a) + runs.pages_in(a, b)
     all_alike(runs.pages_in(a, b), runs.idle.saved(end - 1).page, test)
   }
 }

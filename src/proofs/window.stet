@@ -25,25 +25,11 @@ spec fn keeps(periods: [Period], ended: [Ended]) -> Bool {
   periods.size == ended.size and every i, period in periods { period.stands_for(ended[i]) }
 }
 
-proof fn number_rises(ages: AgeSet, low: Int, high: Int) {
-  require 0 <= low < high
-  decreases high - low
-  claim number_of(ages, low) + Int(has_age(ages, low)) <= number_of(ages, high)
-}
-
 proof fn numbers_rise(ages: AgeSet) {
   claim every high in 0..=max_age + 1 {
     every low in 0..high {
       number_of(ages, low) + Int(has_age(ages, low)) <= number_of(ages, high)
     }
-  }
-
-  prove every high in 0..=max_age + 1 {
-    every low in 0..high {
-      number_of(ages, low) + Int(has_age(ages, low)) <= number_of(ages, high)
-    }
-  } by {
-    number_rises(ages, low, high)
   }
 }
 
@@ -64,19 +50,7 @@ proof fn sums_swap(periods: [Ended], totals: Histogram, from: Int) {
   decreases max_age + 1 - from
   claim totals[from..].sum() == periods.sum(ended => ended.reuses[from..].sum())
 
-  if from <= max_age {
-    sums_swap(periods, totals, from + 1)
-    splits_at_age(periods, from)
-  }
-}
-
-proof fn splits_at_age(periods: [Ended], age: Int) {
-  require 0 <= age <= max_age
-  decreases periods.size
-  claim periods.sum(ended => ended.reuses[age..].sum())
-    == total_reuses(periods, age) + periods.sum(ended => ended.reuses[age + 1..].sum())
-
-  if periods.size > 0 { splits_at_age(periods[..periods.size - 1], age) }
+  if from <= max_age { sums_swap(periods, totals, from + 1) }
 }
 
 pub proof fn histogram_gives_faults(window: Window) {

@@ -2,6 +2,7 @@
 import ./ages { Threshold, faults_under, lowest_threshold, max_age }
 import ./pages { PageCount, Pages, Range }
 import ./policy { Policy, Seconds }
+import ./rules { just_used }
 import ./sieve { Sieve, Touch }
 import ./window { Ended, Window }
 
@@ -20,6 +21,7 @@ pub type Container {
   pub readonly latest_use: ProofOnly<Seconds>,  // of all those that it has been told of
 }
   claim @window.length == @policy.window / @policy.period
+  claim every method { @policy == old @policy and @started == old @started }
 
   // A use can't get in without its time being noted in `latest_use`.
   claim every method except [touch, touch_together, scan] {
@@ -39,7 +41,8 @@ pub data Summary {
 }
 
 pub fn Container.new(name: Str, total: PageCount, now: Seconds, policy: Policy) -> Container {
-  claim result.latest_use == now
+  claim result.policy == policy and result.started == now and result.latest_use == now
+  claim result.pages.total == total and result.pages.slow == 0 and result.window.history.is_empty()
 
   Container {
     name,
@@ -56,6 +59,9 @@ pub fn Container.touch(edit self, now: Seconds, ranges: [Range]) {
   require every range in ranges { range.last < @pages.total }
   claim @latest_use == max(old @latest_use, now)
   claim @follows_uses(old self)
+  claim every i, page in @pages.each() {
+    page == if ranges.any(range => range.has(i)) { just_used() } else { (old @pages).each()[i] }
+  }
 
   @latest_use = proof_only(max(@latest_use, now))
   @account_until(now)

@@ -49,16 +49,24 @@ Each page has a one-byte age: the number of whole periods that it has sat idle, 
 `slow/day.sh` writes a day of one busy host: 200 containers and 149 million pages, in 1.7 million lines and 455 MB. On a four-core Xeon with AVX-512, replaying it takes 0.55 seconds and 33 MB. One container is replayed by one core, and accesses to random pages of a large one go at about 8 million a second. Each running container takes about 11 KB, however small it is.
 
 ## How it's checked
-Proved:
-- The threshold that a scan picks is the lowest that meets the limit on the window's histogram. After its first window, a container only goes without a threshold if none meets it.
-- A scan with no threshold, or in a container's first window, leaves the count of slow pages as it was.
-- The plain parser never panics, whatever a line's bytes. The fast one, which reads the usual kind of touch, is only proved not to as far as the container's name.
+src/rules.stet says what a use and a scan do to one page. The claims compare the real pages with that, however they're stored, and the lemmas are in src/proofs/.
 
-Checked at run time: the count of slow pages stays between 0 and the total. The fast pages are counted as the rest, so the two add up.
+Proved, for containers of any size:
+- **The threshold** is the lowest that would have met the limit over the container's latest periods, as many as make a window. After its first window, a container only goes without one if none would have. The window's histogram is the sum of those periods' own, and using a range or a page adds each page that was idle to the period's, once, at its age.
+- **A scan moves exactly** the fast pages that have reached the threshold, and brings none back. With no threshold, or in a container's first window, every page stays in its tier. That's of each page, as it is once it has caught up, however many scans it has missed.
+- **The counts are those of the pages:** the slow ones, the fast ones and the idle ones of each age. So fast and slow add up to the total, which never changes.
+- **Between scans,** a page only changes by being used. A container's faults are just the pages that came back from slow memory.
+- **Decisions never use future accesses.** When a scan runs, every use that its container has been given is from an earlier time. That includes touches that wait to be applied together.
+- **Parsing never panics,** whatever the bytes. That covers all of the fast parser and the plain one, from a piece of text to its lines.
 
-Only tested, against a plain record for each page, and against a slow model that works from the times of accesses:
-- The histogram is right for the window, exactly the pages that have reached the threshold move, and the counts of fast and slow pages match the pages themselves.
-- Decisions never use future accesses.
-- The faults and the memory saved are right.
+Where those proofs stop:
+- Only the parsers and the choice of a threshold from a histogram are proved not to panic. The rest is proved of calls that return. Elsewhere, indexes and sums are checked at run time, as is that the slow count stays between 0 and the total. Running out of memory ends the program with 102.
+- They begin with the times and pages that a container is given, and end with its decisions and its summary. What comes before and after is only tested.
 
-The fast parser, the touches that are applied together and the replay in batches are tested against plain versions that take one line at a time, on damaged traces too. The report's wording and the refusal of damaged traces are tested by examples.
+Only tested:
+- The fast parser reads the same times and pages as the plain one, and each line reaches its container, in order, wherever the pieces and batches end.
+- Touches that are applied together use the pages that their lines name, and each fault is put down to the right line.
+- A scan happens at each multiple of the period, after all the uses before it. Skipping the end of a long silence changes nothing.
+- The memory saved and the worst window are right, and so are the report's wording and the refusal of damaged traces.
+
+Those tests compare the program with plain versions that take one line at a time, on damaged traces too, and with a slow model that works from the times of accesses. The model's traces have containers of up to 163,841 pages, and up to 100 pages and ranges to a line. Other tests replace a trace's future and expect the same decisions until then, on containers of millions of pages and on an hour of the busy day.

@@ -53,7 +53,7 @@ src/rules.stet says what a use and a scan do to one page. The claims compare the
 
 Proved, for containers of any size:
 - **The threshold** is the lowest that would have met the limit over the container's latest periods, as many as make a window. After its first window, a container only goes without one if none would have. The window's histogram is the sum of those periods' own, and using a range or a page adds each page that was idle to the period's, once, at its age.
-- **A scan moves exactly** the fast pages that have reached the threshold, and brings none back. With no threshold, or in a container's first window, every page stays in its tier. That's of each page, as it is once it has caught up, however many scans it has missed.
+- **A scan moves exactly** the fast pages that have reached the threshold, and brings none back. With no threshold, or in a container's first window, every page stays in its tier. This is proved of each page as it is when it catches up, however many scans it has missed.
 - **The counts are those of the pages:** the slow ones, the fast ones and the idle ones of each age. So fast and slow add up to the total, which never changes.
 - **Between scans,** a page only changes by being used. A container's faults are just the pages that came back from slow memory.
 - **Decisions never use future accesses.** When a scan runs, every use that its container has been given is from an earlier time. That includes touches that wait to be applied together.

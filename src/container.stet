@@ -86,10 +86,11 @@ pub fn Container.touch_together(edit self, touches: [Touch], edit sieve: Sieve) 
 }
 
 // Between scans, each page that leaves slow memory is one fault, and nothing else is. No page goes
-// there, and the window stays as it is.
+// there, the period's histogram misses no use, and the window stays as it is.
 spec fn Container.follows_uses(self, before: Container) -> Bool {
   @period_faults - before.period_faults == before.pages.slow - @pages.slow
     and @pages.is_only_used(before.pages)
+    and @pages.records_uses(before.pages)
     and @faults == before.faults
     and @window.history == before.window.history
 }

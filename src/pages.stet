@@ -48,7 +48,15 @@ pub spec fn Pages.each(self) -> List<Page> { @cells.pages_in(0, @total) }
 // True if every page is either as it was or just used.
 pub spec fn Pages.is_only_used(self, before: Pages) -> Bool {
   @total == before.total
+    and @census == before.census
     and every i, page in @each() { page == before.each()[i] or page == just_used() }
+}
+
+// True if `reuses` has gained each page that has stopped being idle, once and at its age.
+pub spec fn Pages.records_uses(self, before: Pages) -> Bool {
+  every age in 0..=max_age {
+    @reuses[age] - before.reuses[age] == count_idle(before.each(), age) - count_idle(@each(), age)
+  }
 }
 
 // All pages start in fast memory, and count as just used.

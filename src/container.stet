@@ -4,7 +4,7 @@ import ./pages { PageCount, Pages, Range }
 import ./policy { Policy, Seconds }
 import ./rules { just_used }
 import ./sieve { Sieve, Touch }
-import ./window { Ended, Window }
+import ./window { Ended, Window, total_faults, worst_faults }
 
 pub type Container {
   pub readonly name: Text,
@@ -21,6 +21,8 @@ pub type Container {
   pub readonly latest_use: ProofOnly<Seconds>,  // of all those that it has been told of
 }
   claim @window.length == @policy.window / @policy.period
+  claim @faults == total_faults(@window.history)
+  claim @worst_window == worst_faults(@window.history, @window.length)
   claim every method { @policy == old @policy and @started == old @started }
 
   // A use can't get in without its time being noted in `latest_use`.
@@ -159,6 +161,13 @@ pub fn Container.stop(edit self, now: Seconds) -> Summary {
   claim result.pages == @pages.total
     and result.slow_pages == @pages.each().count(page => page.is_slow)
   claim result.faults == old @faults + old @period_faults
+  claim result.lifetime == now - @started and result.threshold == old @threshold
+
+  // The worst window is taken over all its periods, and the unfinished one is the last of them.
+  claim @window.history
+    == old @window.history + [Ended { reuses: old @pages.reuses, faults: old @period_faults }]
+  claim result.worst_window == worst_faults(@window.history, @policy.window / @policy.period)
+  claim result.worst_window <= result.faults
 
   @account_until(now)
   @end_period()  // The faults since the last scan count too.

@@ -24,7 +24,7 @@ pub type Window {
 }
   // `reuses` and `faults` are the totals of the last `length` periods.
   claim every age in 0..=max_age { @reuses[age] == total_reuses(latest(@history, @length), age) }
-  claim @faults == latest(@history, @length).sum(ended => ended.faults)
+  claim @faults == total_faults(latest(@history, @length))
   claim keeps(@periods.items(), latest(@history, @length))
 
 pub spec fn latest(history: [Ended], length: Int) -> [Ended] {
@@ -33,6 +33,19 @@ pub spec fn latest(history: [Ended], length: Int) -> [Ended] {
 
 pub spec fn total_reuses(periods: [Ended], age: Int) -> Int {
   periods.sum(ended => ended.reuses.get(age) else 0)
+}
+
+pub spec fn total_faults(periods: [Ended]) -> Int { periods.sum(ended => ended.faults) }
+
+// The most faults in any `length` periods in a row.
+pub spec fn worst_faults(history: [Ended], length: Int) -> Int {
+  decreases history.size
+  claim every end in 0..=history.size { total_faults(latest(history[..end], length)) <= result }
+  claim any end in 0..=history.size { total_faults(latest(history[..end], length)) == result }
+  claim result <= total_faults(history)
+
+  if history.is_empty() { return 0 }
+  max(worst_faults(history[..history.size - 1], length), total_faults(latest(history, length)))
 }
 
 // The faults that a threshold would have caused, added up a period at a time.

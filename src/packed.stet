@@ -29,6 +29,14 @@ pub data Packed {
   ranges: List<u32> = [],   // where each range's first number is
 }
 
+// True if there's a range at this place in `ranges`, and it has the page.
+pub spec fn Packed.range_has(self, place: Int, page: Int) -> Bool {
+  @ranges.get(place) is some(at)
+    and @numbers.get(at) is some(first)
+    and @numbers.get(Int(at) + 1) is some(last)
+    and first <= page <= last
+}
+
 // Returns a line's ranges as they were written, with each page by itself as a range of one.
 pub fn Packed.unpack(self, numbers: Part, ranges: Part) -> List<Range> {
   var unpacked = List<Range>(), at = numbers.from, next_range = ranges.from

@@ -4,6 +4,8 @@
 // ranges are joined and applied first, wherever their pages are fast. In busy memory that covers
 // most of the single pages too, which are sifted out 64 at a time. The rest is applied in the
 // trace's order.
+part proofs/sieve
+
 import masks
 import ./idle { all_places }
 import ./packed { Packed, Part }
@@ -17,11 +19,24 @@ const max_covers = 16
 
 pub data Touch { time: Seconds, packed: read Packed, numbers: Part, ranges: Part }
 
+// True if the page is one of the line's numbers, which include the ends of its ranges.
+pub spec fn Touch.has_number(self, page: Int) -> Bool {
+  any at in Int(@numbers.from)..Int(@numbers.to) {
+    @packed.numbers.get(at) is some(n) and n == page
+  }
+}
+
+pub spec fn Touch.has_in_range(self, page: Int) -> Bool {
+  any i in Int(@ranges.from)..Int(@ranges.to) { @packed.range_has(i, page) }
+}
+
+pub spec fn Touch.names(self, page: Int) -> Bool { @has_number(page) or @has_in_range(page) }
+
 // A touch names a page that the container doesn't have. The others may have been partly applied.
 pub data NoSuchPage {}
 
 // The pages from `first` to `last`, and which of the touches named them.
-data Span { first: u32, last: u32, touch: u32 }
+data Span { first: u32, last: u32, touch: u32 } where first <= last
 
 // The pages from `first` to `first + extent`, which are all used now.
 data Cover { first: u32, extent: u32 }
@@ -72,32 +87,80 @@ fn Sieve.count_faults(edit self, edit pages: Pages, touches: [Touch]) {
 
 // Leaves the touches' ranges in `sorted`, in order of their first pages.
 simd fn Sieve.sort_spans(edit self, touches: [Touch], total: Size) {
-  @spans.clear()
-  for i, touch in touches {
-    numbers = touch.packed.numbers[..]
-    for at in touch.packed.ranges[touch.ranges.from..touch.ranges.to] {
-      if numbers[at + 1] >= total { fail NoSuchPage {} }
-      @spans.push(Span { first: numbers[at], last: numbers[at + 1], touch: u32(i) })
-    }
-  }
+  claim if succeeds { lists_ranges(@sorted, touches) and is_in_order(@sorted) }
 
+  list_spans(touches, total, edit @spans)
   @sorted.clear()
   @sorted.extend(@spans)
   if @spans.size > width or total > (1 << 32) / width {
-    return @sorted.sort_by_int(span => span.first)
+    @sorted.sort_by_int(span => span.first)
+  } else {
+    sort_few(@spans, edit @sorted)
   }
 
-  // A few are sorted without a branch, by counting the keys that are below each. No two are equal.
+  proof reordering_keeps_ranges(@spans, @sorted, touches)
+}
+
+inline fn list_spans(touches: [Touch], total: Size, edit spans: List<Span>) {
+  claim if succeeds { lists_ranges(spans, touches) }
+
+  spans.clear()
+  for i, touch in touches {
+    invariant every t: Int, page: Int {
+      spans_have(spans, t, page) == (0 <= t < i and touches[t].has_in_range(page))
+    }
+
+    numbers = touch.packed.numbers[..]
+    for done, at in touch.packed.ranges[touch.ranges.from..touch.ranges.to] {
+      invariant every t: Int, page: Int {
+        spans_have(spans, t, page)
+          == ((0 <= t < i and touches[t].has_in_range(page))
+            or (t == i and any r in Int(touch.ranges.from)..touch.ranges.from + done {
+              touch.packed.range_has(r, page)
+            }))
+      }
+
+      if numbers[at + 1] >= total { fail NoSuchPage {} }
+      spec before = spans
+      span = Span { first: numbers[at], last: numbers[at + 1], touch: u32(i) }
+      spans.push(span)
+      proof span_was_added(before, span)
+      prove every page: Int {
+        touch.packed.range_has(touch.ranges.from + done, page) == span.has(page)
+      }
+    }
+  }
+}
+
+// Sorts without a branch, by counting the keys that are below each. No two are equal.
+inline fn sort_few(spans: [Span], edit sorted: [Span]) {
+  proved require sorted.size == spans.size <= width
+  claim has_same_spans(spans, sorted) and is_in_order(sorted)
+
   var keys = [u32(0); width], ranks = [u32(0); width]
-  for i, span in @spans { keys[i] = span.first * width + u32(i) }
+  for i, span in spans {
+    invariant every k in 0..i { keys[k] == key_of(spans, k) }
+
+    keys[i] = span.first * width + u32(i)
+  }
+
   row = keys
-  for i in 0..@spans.size {
+  for i in 0..spans.size {
+    invariant every k in 0..spans.size { ranks[k] == rank_among(spans, i, k) }
+
     for k in 0..width {
       ranks[k] = if keys[i] < row[k] { ranks[k] +% 1 } else { ranks[k] }
     }
   }
 
-  for i, span in @spans { @sorted[ranks[i]] = span }
+  proof ranks_are_places(spans)
+  for i, span in spans {
+    invariant every k in 0..i { sorted[rank_among(spans, spans.size, k)] == spans[k] }
+
+    sorted[ranks[i]] = span
+  }
+
+  proof ranks_sort(spans, sorted)
 }
 
 // Applies each group of ranges that overlap as one range, and leaves what that used in `covers`.
@@ -126,8 +189,9 @@ fn Sieve.join_spans(edit self, edit pages: Pages) {
     if first < from { @covers.push(Cover { first, extent: from - 1 - first }) }
     if to < last { @covers.push(Cover { first: to + 1, extent: last - to - 1 }) }
     for span in @sorted[start..next] {
-      part = Span { ..span, first: max(span.first, from), last: min(span.last, to) }
-      if part.first <= part.last { @postponed.push(part) }
+      if span.first <= to and from <= span.last {
+        @postponed.push(Span { ..span, first: max(span.first, from), last: min(span.last, to) })
+      }
     }
   }
 

@@ -59,6 +59,23 @@ pub spec fn Pages.records_uses(self, before: Pages) -> Bool {
   }
 }
 
+// True if the pages from `first` to `last` are just used, but for some in `spared`. No others have
+// changed, and no slow ones.
+pub spec fn Pages.follows_fast_use(
+  self,
+  before: Pages,
+  first: Int,
+  last: Int,
+  spared: Range?,
+) -> Bool {
+  @total == before.total
+    and (spared is not some(left) or (first <= left.first and left.last <= last))
+    and every i in 0..@total {
+      @cells.has_walked(before.cells, i, first, last + 1, spared)
+        and @cells.page(i).is_slow == before.cells.page(i).is_slow
+    }
+}
+
 // All pages start in fast memory, and count as just used.
 pub fn Pages.new(total: PageCount) -> Pages {
   claim result.total == total and every page in result.each() { page == just_used() }
@@ -101,16 +118,17 @@ pub simd fn Pages.touch(edit self, range: Range) -> Size {
 pub simd fn Pages.touch_unless_slow(edit self, range: Range) -> Range? {
   require range.last < @total
   claim @is_only_used(old self) and @slow == old @slow
-  claim every i in 0..@total {
-    @cells.has_walked(old @cells, i, range.first, range.last + 1, result)
-  }
+  claim @follows_fast_use(old self, range.first, range.last, result)
 
-  @walk(range, spares_slow: true)
+  spared = @walk(range, spares_slow: true)
+  proof none_came_back((old self).each(), @each())
+  spared
 }
 
 inline fn Pages.walk(edit self, range: Range, spares_slow: Bool) -> Range? {
   proved require range.last < @total
   claim @total == old @total
+  claim if result is some(left) { range.first <= left.first and left.last <= range.last }
   claim every i in 0..@total {
     @cells.has_walked(old @cells, i, range.first, range.last + 1, result)
   }

@@ -11,6 +11,7 @@ import ./idle { all_places }
 import ./packed { Packed, Part }
 import ./pages { PageUse, Pages, Range }
 import ./policy { Seconds }
+import ./rules { just_used }
 
 const width = 64
 
@@ -165,39 +166,89 @@ inline fn sort_few(spans: [Span], edit sorted: [Span]) {
 
 // Applies each group of ranges that overlap as one range, and leaves what that used in `covers`.
 fn Sieve.join_spans(edit self, edit pages: Pages) {
+  proved require is_in_order(@sorted)
   claim pages.is_only_used(old pages) and pages.slow == old pages.slow
+  claim has_applied(@sorted, @postponed, old pages, pages) and are_used(@covers, pages)
+  claim @sorted == old @sorted
 
   @covers.clear()
   @postponed.clear()
   var next: Size = 0
   while next < @sorted.size {
     invariant pages.is_only_used(old pages) and pages.slow == old pages.slow
+    invariant next <= @sorted.size and are_used(@covers, pages)
+    invariant has_applied(@sorted[..next], @postponed, old pages, pages)
 
-    (start, first) = (next, @sorted[next].first)
-    var last = first
-    while next < @sorted.size and @sorted[next].first <= last + 1 {
-      last = max(last, @sorted[next].last)
-      next += 1
-    }
-
-    left = pages.touch_unless_slow(Range { first, last }) else {
+    start = next
+    (first, last) = join_group(@sorted, edit next)
+    group = @sorted[start..next]
+    spec (before, was_postponed) = (pages, @postponed)
+    left = pages.touch_unless_slow(Range { first, last })
+    if left is some(spared) {
+      (from, to) = (u32(spared.first), u32(spared.last))
+      if first < from { @covers.push(Cover { first, extent: from - 1 - first }) }
+      if to < last { @covers.push(Cover { first: to + 1, extent: last - to - 1 }) }
+      postpone(group, from, to, edit @postponed)
+    } else {
       @covers.push(Cover { first, extent: last - first })
-      continue
     }
 
-    (from, to) = (u32(left.first), u32(left.last))
-    if first < from { @covers.push(Cover { first, extent: from - 1 - first }) }
-    if to < last { @covers.push(Cover { first: to + 1, extent: last - to - 1 }) }
-    for span in @sorted[start..next] {
-      if span.first <= to and from <= span.last {
-        @postponed.push(Span { ..span, first: max(span.first, from), last: min(span.last, to) })
-      }
-    }
+    proof group_was_applied(
+      @sorted[..start],
+      group,
+      first,
+      last,
+      left,
+      was_postponed,
+      @postponed,
+      old pages,
+      before,
+      pages,
+    )
+    prove @sorted[..start] + group == @sorted[..next]
   }
 
   if @covers.size > max_covers {
     @covers.sort_by_int(cover => -Int(cover.extent))
     @covers.truncate(max_covers)
+  }
+}
+
+// Moves `next` past the spans that leave no gap from there on. Returns their first and last pages.
+inline fn join_group(sorted: [Span], edit next: Size) -> (u32, u32) {
+  proved require is_in_order(sorted) and next < sorted.size
+  claim old next < next <= sorted.size and fills(sorted[old next..next], result.0, result.1)
+
+  first = sorted[next].first
+  var last = first
+  while next < sorted.size and sorted[next].first <= last + 1 {
+    invariant old next <= next <= sorted.size
+    invariant if next == old next {
+      last == first
+    } else {
+      fills(sorted[old next..next], first, last)
+    }
+
+    last = max(last, sorted[next].last)
+    next += 1
+  }
+
+  (first, last)
+}
+
+// Adds the part of each span that lies from `from` to `to`.
+inline fn postpone(spans: [Span], from: u32, to: u32, edit postponed: List<Span>) {
+  claim adds_parts(spans, from, to, old postponed, postponed)
+
+  for done, span in spans {
+    invariant adds_parts(spans[..done], from, to, old postponed, postponed)
+
+    proof span_was_added(spans[..done], span)
+    if span.first <= to and from <= span.last {
+      part = Span { ..span, first: max(span.first, from), last: min(span.last, to) }
+      proof span_was_added(postponed, part)
+      postponed.push(part)
+    }
   }
 }
 

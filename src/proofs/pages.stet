@@ -39,6 +39,21 @@ proof fn use_changes_counts(before: Cells, after: Cells, from: Int, to: Int) {
   none_are_counted(after.pages_in(from, to))
 }
 
+// Uses can't leave as many pages slow unless they leave the same ones.
+proof fn none_came_back(before: [Page], after: [Page]) {
+  require after.size == before.size,
+    every i, page in after { page == before[i] or page == just_used() }
+  decreases before.size
+  claim count_slow(after) <= count_slow(before)
+  claim if count_slow(after) == count_slow(before) {
+    every i, page in after { page.is_slow == before[i].is_slow }
+  }
+
+  if before.size > 0 {
+    none_came_back(before[..before.size - 1], after[..before.size - 1])
+  }
+}
+
 // A step finds its pages as they were when the walk began.
 proof fn counts_add_up(start: Cells, now: Cells, first: Int, at: Int, end: Int) {
   require first <= at <= end, every page in at..end { now.page(page) == start.page(page) }

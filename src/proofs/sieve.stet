@@ -87,3 +87,73 @@ proof fn ranks_sort(spans: [Span], sorted: [Span]) {
     spans.size,
   )
 }
+
+// Joining.
+
+// True if the spans have just the pages from `first` to `last` between them.
+spec fn fills(spans: [Span], first: Int, last: Int) -> Bool {
+  (every span in spans { first <= span.first and span.last <= last })
+    and every page in first..=last {
+      any span in spans { span.has(page) }
+    }
+}
+
+spec fn adds_parts(spans: [Span], from: Int, to: Int, before: [Span], after: [Span]) -> Bool {
+  every t: Int, page: Int {
+    spans_have(after, t, page)
+      == (spans_have(before, t, page) or (from <= page <= to and spans_have(spans, t, page)))
+  }
+}
+
+// Each page of the spans is either used or postponed, no other is, and no slow page has been used.
+spec fn has_applied(spans: [Span], postponed: [Span], before: Pages, after: Pages) -> Bool {
+  (every t: Int, page: Int {
+    not spans_have(postponed, t, page) or spans_have(spans, t, page)
+  })
+    and (every t: Int, page: Int {
+      not (0 <= page < after.total and spans_have(spans, t, page))
+        or spans_have(postponed, t, page)
+        or after.each()[page] == just_used()
+    })
+    and every i, page in after.each() {
+      page == before.each()[i]
+        or (not before.each()[i].is_slow and any span in spans { span.has(i) })
+    }
+}
+
+spec fn are_used(covers: [Cover], pages: Pages) -> Bool {
+  every cover in covers {
+    Int(cover.first) + cover.extent < min(pages.total, 1 << 32)
+      and every page in Int(cover.first)..=Int(cover.first) + cover.extent {
+        pages.each()[page] == just_used()
+      }
+  }
+}
+
+proof fn group_was_applied(
+  done: [Span],
+  group: [Span],
+  first: Int,
+  last: Int,
+  spared: Range?,
+  was_postponed: [Span],
+  postponed: [Span],
+  start: Pages,
+  before: Pages,
+  after: Pages,
+) {
+  require before.is_only_used(start), after.is_only_used(before)
+  require has_applied(done, was_postponed, start, before), fills(group, first, last)
+  require after.follows_fast_use(before, first, last, spared)
+  require if spared is some(left) {
+    adds_parts(group, left.first, left.last, was_postponed, postponed)
+  } else {
+    postponed == was_postponed
+  }
+
+  claim has_applied(done + group, postponed, start, after)
+
+  prove every t: Int, page: Int {
+    spans_have(done + group, t, page) == (spans_have(done, t, page) or spans_have(group, t, page))
+  }
+}

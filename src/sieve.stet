@@ -255,41 +255,94 @@ inline fn postpone(spans: [Span], from: u32, to: u32, edit postponed: List<Span>
 // Puts the numbers that no cover has at the start of `singles`, and returns how many there are. The
 // ends of a range count as single pages, since using a page twice at once changes nothing.
 simd fn Sieve.sift(edit self, touches: [Touch]) -> Size {
+  proved require never_wrap(@covers)
+  claim result <= @singles.size and has_sifted(@singles[..result], touches, @covers)
+
   var count: Size = 0
   for i, touch in touches {
-    for at in Int(touch.numbers.from)..Int(touch.numbers.to) by width {
-      numbers = touch.packed.numbers[at..at + width]
-      var left = uncovered(numbers, @covers) & (all_places >> max(at + width - touch.numbers.to, 0))
-      if @singles.size < count + width {
-        @singles.grow_by(4 * width, PageUse { page: 0, touch: 0 })
-      }
+    invariant count <= @singles.size and has_sifted(@singles[..count], touches[..i], @covers)
 
-      edit singles = @singles[count..count + width]
-      found = left.count_ones()
-
-      // A fixed number of steps is usually enough, and is easier to predict.
-      for k in 0..8 {
-        singles[k] = PageUse { page: next_number(numbers, edit left), touch: u32(i) }
-      }
-
-      for k in 8..found {
-        singles[k] = PageUse { page: next_number(numbers, edit left), touch: u32(i) }
-      }
-
-      count += found
-    }
+    spec earlier = @singles[..count]
+    count = sift_touch(touch, u32(i), @covers, edit @singles, count)
+    proof touch_was_sifted(earlier, @singles[..count], touches[..i], touch, @covers)
+    prove touches[..i] + [touch] == touches[..i + 1]
   }
 
   count
 }
 
+// Adds one touch's numbers after the first `before` of `singles`, and returns the new count.
+inline fn sift_touch(
+  touch: Touch,
+  index: u32,
+  covers: [Cover],
+  edit singles: List<PageUse>,
+  before: Size,
+) -> Size {
+  proved require before <= singles.size and never_wrap(covers)
+  claim before <= result <= singles.size and singles[..before] == (old singles)[..before]
+  claim lists_numbers(singles[before..result], touch, index, touch.numbers.to, covers)
+
+  var count = before
+  for at in Int(touch.numbers.from)..Int(touch.numbers.to) by width {
+    invariant before <= count <= singles.size and singles[..before] == (old singles)[..before]
+    invariant lists_numbers(singles[before..count], touch, index, min(at, touch.numbers.to), covers)
+
+    numbers = touch.packed.numbers[at..at + width]
+    left = uncovered(numbers, covers) & (all_places >> max(at + width - touch.numbers.to, 0))
+    if singles.size < count + width { singles.grow_by(4 * width, PageUse { page: 0, touch: 0 }) }
+
+    spec earlier = singles[before..count]
+    found = pick(numbers, left, index, edit singles[count..count + width])
+    prove singles[before..count + found] == earlier + singles[count..count + found]
+    proof row_was_sifted(earlier, singles[count..count + found], touch, index, at, left, covers)
+    count += found
+  }
+
+  count
+}
+
+// Puts the numbers in the mask at the start of `singles`, and returns how many there are.
+inline fn pick(numbers: [u32], mask: u64, touch: u32, edit singles: [PageUse]) -> Size {
+  require numbers.size == width, singles.size == width
+  claim result <= width and has_picked(singles[..result], numbers, mask, touch)
+
+  var left = mask
+  found = left.count_ones()
+
+  // A fixed number of steps is usually enough, and is easier to predict.
+  for k in 0..8 {
+    invariant left & ~mask == 0 and left.count_ones() == max(found - k, 0)
+    invariant has_picked(singles[..min(k, found)], numbers, mask & ~left, touch)
+
+    spec (was_left, earlier) = (left, singles[..min(k, found)])
+    singles[k] = PageUse { page: next_number(numbers, edit left), touch }
+    proof picks_one(earlier, singles[..min(k + 1, found)], numbers, mask, was_left, touch)
+  }
+
+  for k in 8..found {
+    invariant left & ~mask == 0 and left.count_ones() == max(found - k, 0)
+    invariant has_picked(singles[..min(k, found)], numbers, mask & ~left, touch)
+
+    spec (was_left, earlier) = (left, singles[..k])
+    singles[k] = PageUse { page: next_number(numbers, edit left), touch }
+    proof picks_one(earlier, singles[..k + 1], numbers, mask, was_left, touch)
+  }
+
+  found
+}
+
 // The mask of the numbers that no cover has.
 inline fn uncovered(numbers: [u32], covers: [Cover]) -> u64 {
   require numbers.size == width
+  proved require never_wrap(covers)
+  claim every k in 0..width { has_bit(result, k) or is_covered(covers, numbers[k]) }
 
   var row = [u32(0); width], is_left = [u32(1); width]
   for k in 0..width { row[k] = numbers[k] }
   for cover in covers {
+    invariant every k in 0..width { is_left[k] != 0 or is_covered(covers, numbers[k]) }
+
     for k in 0..width {
       is_left[k] = if row[k] -% cover.first > cover.extent { is_left[k] } else { 0 }
     }
@@ -297,6 +350,8 @@ inline fn uncovered(numbers: [u32], covers: [Cover]) -> u64 {
 
   var mask: u64 = 0
   for part in 0..width / 16 {
+    invariant every k in 0..16 * part { has_bit(mask, k) or is_left[k] == 0 }
+
     mask |= u64(masks.bitmask_x16(k => is_left[16 * part + k] != 0)) << (16 * part)
   }
 
@@ -306,6 +361,8 @@ inline fn uncovered(numbers: [u32], covers: [Cover]) -> u64 {
 // Takes the first of the numbers in the mask, or gives any if there's none.
 inline fn next_number(numbers: [u32], edit mask: u64) -> u32 {
   require numbers.size == width
+  claim mask == old mask & (old mask -% 1)
+  claim old mask == 0 or result == numbers[(old mask).trailing_zeros()]
 
   number = numbers[masks.first_set_bit(mask) % width]
   mask = masks.clear_first_set_bit(mask)

@@ -157,3 +157,123 @@ proof fn group_was_applied(
     spans_have(done + group, t, page) == (spans_have(done, t, page) or spans_have(group, t, page))
   }
 }
+
+// Sifting.
+
+spec fn never_wrap(covers: [Cover]) -> Bool {
+  every cover in covers { Int(cover.first) + cover.extent < 1 << 32 }
+}
+
+spec fn is_covered(covers: [Cover], page: Int) -> Bool {
+  any cover in covers { cover.first <= page <= Int(cover.first) + cover.extent }
+}
+
+// The singles are this touch's, and their pages are just the numbers in the mask.
+spec fn has_picked(singles: [PageUse], numbers: [u32], mask: u64, touch: Int) -> Bool {
+  numbers.size == width
+    and (every use in singles {
+      use.touch == touch and any k in 0..width { has_bit(mask, k) and numbers[k] == use.page }
+    })
+    and every k in 0..width {
+      not has_bit(mask, k) or any use in singles { use.page == numbers[k] }
+    }
+}
+
+proof fn picks_one(
+  before: [PageUse],
+  after: [PageUse],
+  numbers: [u32],
+  mask: u64,
+  left: u64,
+  touch: u32,
+) {
+  require left & ~mask == 0, has_picked(before, numbers, mask & ~left, touch)
+  require if left == 0 {
+    after == before
+  } else {
+    after == before + [PageUse { page: numbers[left.trailing_zeros()], touch }]
+  }
+
+  claim has_picked(after, numbers, mask & ~(left & (left -% 1)), touch)
+  claim (left & (left -% 1)).count_ones() + Int(left != 0) == left.count_ones()
+
+  prove every k in 0..64 {
+    has_bit(mask & ~(left & (left -% 1)), k)
+      == (has_bit(mask & ~left, k) or k == left.trailing_zeros())
+  } by bits
+}
+
+// The singles are numbers of this touch, and all those before `end` that no cover has.
+spec fn lists_numbers(
+  singles: [PageUse],
+  touch: Touch,
+  index: Int,
+  end: Int,
+  covers: [Cover],
+) -> Bool {
+  (every use in singles { use.touch == index and touch.has_number(use.page) })
+    and every at in Int(touch.numbers.from)..end {
+      touch.packed.numbers.get(at) is not some(page)
+        or is_covered(covers, page)
+        or any use in singles { use.page == page }
+    }
+}
+
+proof fn row_was_sifted(
+  earlier: [PageUse],
+  picked: [PageUse],
+  touch: Touch,
+  index: Int,
+  at: Int,
+  mask: u64,
+  covers: [Cover],
+) {
+  require touch.numbers.from <= at < touch.numbers.to, at + width <= touch.packed.numbers.size
+  require lists_numbers(earlier, touch, index, at, covers)
+  require has_picked(picked, touch.packed.numbers[at..at + width], mask, index)
+  require every k in 0..width {
+    if at + k < touch.numbers.to {
+      has_bit(mask, k) or is_covered(covers, touch.packed.numbers[at + k])
+    } else {
+      not has_bit(mask, k)
+    }
+  }
+
+  claim lists_numbers(earlier + picked, touch, index, min(at + width, touch.numbers.to), covers)
+}
+
+// True if this touch has the page among the singles.
+spec fn singles_have(singles: [PageUse], touch: Int, page: Int) -> Bool {
+  any use in singles { use.touch == touch and use.page == page }
+}
+
+// The singles are numbers of their touches, in the touches' order, and all that no cover has.
+spec fn has_sifted(singles: [PageUse], touches: [Touch], covers: [Cover]) -> Bool {
+  (every use in singles {
+    use.touch < touches.size and touches[use.touch].has_number(use.page)
+  })
+    and (every j in 0..singles.size {
+      every i in 0..j { singles[i].touch <= singles[j].touch }
+    })
+    and every t in 0..touches.size {
+      every page: Int {
+        not touches[t].has_number(page)
+          or is_covered(covers, page)
+          or singles_have(singles, t, page)
+      }
+    }
+}
+
+proof fn touch_was_sifted(
+  before: [PageUse],
+  after: [PageUse],
+  done: [Touch],
+  touch: Touch,
+  covers: [Cover],
+) {
+  require has_sifted(before, done, covers),
+    before.size <= after.size,
+    after[..before.size] == before
+  require lists_numbers(after[before.size..], touch, done.size, touch.numbers.to, covers)
+  claim has_sifted(after, done + [touch], covers)
+}

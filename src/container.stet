@@ -3,7 +3,7 @@ import ./ages { Threshold, faults_under, lowest_threshold, max_age }
 import ./pages { PageCount, Pages, Range }
 import ./policy { Policy, Seconds }
 import ./rules { just_used }
-import ./sieve { Sieve, Touch }
+import ./sieve { Sieve, Touch, uses_just_named }
 import ./window { Ended, Window, total_faults, worst_faults }
 
 pub type Container {
@@ -73,7 +73,9 @@ pub fn Container.touch(edit self, now: Seconds, ranges: [Range]) {
 // Applies touches that are all from the current period, in order of time.
 pub fn Container.touch_together(edit self, touches: [Touch], edit sieve: Sieve) {
   claim @latest_use == latest_time(old @latest_use, touches)
-  claim if succeeds { @follows_uses(old self) }
+  claim if succeeds {
+    @follows_uses(old self) and uses_just_named(touches, old @pages, @pages)
+  }
 
   end = touches.last()?.time else return
   @latest_use = proof_only(latest_time(@latest_use, touches))

@@ -33,6 +33,13 @@ pub spec fn Touch.has_in_range(self, page: Int) -> Bool {
 
 pub spec fn Touch.names(self, page: Int) -> Bool { @has_number(page) or @has_in_range(page) }
 
+// True if each page that a touch names is just used, and the others are as they were.
+pub spec fn uses_just_named(touches: [Touch], before: Pages, after: Pages) -> Bool {
+  every i, page in after.each() {
+    page == if touches.any(touch => touch.names(i)) { just_used() } else { before.each()[i] }
+  }
+}
+
 // A touch names a page that the container doesn't have. The others may have been partly applied.
 pub data NoSuchPage {}
 
@@ -63,6 +70,7 @@ pub fn Sieve.apply(edit self, edit pages: Pages, touches: [Touch]) -> edit [Size
 fn Sieve.count_faults(edit self, edit pages: Pages, touches: [Touch]) {
   claim pages.is_only_used(old pages)
   claim if succeeds { @faults.sum() == old pages.slow - pages.slow }
+  claim if succeeds { uses_just_named(touches, old pages, pages) }
 
   @sort_spans(touches, pages.total)
   @join_spans(edit pages)
@@ -72,18 +80,33 @@ fn Sieve.count_faults(edit self, edit pages: Pages, touches: [Touch]) {
 
   @faults.clear()
   @faults.grow_by(touches.size, 0)
+  spec (unsorted, joined) = (@postponed, pages)
   @postponed.sort_by(span => span.touch)
+  proof reordering_keeps_pages(unsorted, @postponed)
+  proof rest_is_left(touches, @sorted, @covers, singles, @postponed, old pages, joined)
+  use_in_order(singles, @postponed, edit pages, edit @faults)
+  proof all_are_used(touches, singles, @postponed, old pages, joined, pages)
+}
+
+// Uses the singles and the spans in the order of their touches, and adds each fault to its touch's
+// count.
+inline fn use_in_order(singles: [PageUse], spans: [Span], edit pages: Pages, edit faults: [Size]) {
+  claim pages.is_only_used(old pages) and has_used(singles, spans, old pages, pages)
+  claim faults.sum() + pages.slow == (old faults).sum() + old pages.slow
+
   var done: Size = 0
-  for span in @postponed {
-    invariant pages.is_only_used(old pages) and @faults.sum() == old pages.slow - pages.slow
+  for i, span in spans {
+    invariant done <= singles.size and pages.is_only_used(old pages)
+    invariant has_used(singles[..done], spans[..i], old pages, pages)
+    invariant faults.sum() + pages.slow == (old faults).sum() + old pages.slow
 
     end = singles.partition_point(single => single.touch < span.touch)
-    pages.touch_each(singles[done..end], edit @faults)
-    @faults[span.touch] += pages.touch(Range { first: span.first, last: span.last })
+    pages.touch_each(singles[done..end], edit faults)
+    faults[span.touch] += pages.touch(Range { first: span.first, last: span.last })
     done = end
   }
 
-  pages.touch_each(singles[done..], edit @faults)
+  pages.touch_each(singles[done..], edit faults)
 }
 
 // Leaves the touches' ranges in `sorted`, in order of their first pages.
@@ -99,7 +122,7 @@ simd fn Sieve.sort_spans(edit self, touches: [Touch], total: Size) {
     sort_few(@spans, edit @sorted)
   }
 
-  proof reordering_keeps_ranges(@spans, @sorted, touches)
+  proof reordering_keeps_pages(@spans, @sorted)
 }
 
 inline fn list_spans(touches: [Touch], total: Size, edit spans: List<Span>) {

@@ -33,11 +33,9 @@ spec fn has_same_spans(a: [Span], b: [Span]) -> Bool {
   (every span in a { b.has(span) }) and every span in b { a.has(span) }
 }
 
-proof fn reordering_keeps_ranges(before: [Span], after: [Span], touches: [Touch]) {
-  require has_same_spans(before, after), lists_ranges(before, touches)
-  claim lists_ranges(after, touches)
-
-  prove every t: Int, page: Int { spans_have(after, t, page) == spans_have(before, t, page) }
+proof fn reordering_keeps_pages(before: [Span], after: [Span]) {
+  require has_same_spans(before, after)
+  claim every t: Int, page: Int { spans_have(after, t, page) == spans_have(before, t, page) }
 }
 
 spec fn key_of(spans: [Span], i: Int) -> Int { Int(spans.get(i)?.first else 0) * width + i }
@@ -276,4 +274,89 @@ proof fn touch_was_sifted(
     after[..before.size] == before
   require lists_numbers(after[before.size..], touch, done.size, touch.numbers.to, covers)
   claim has_sifted(after, done + [touch], covers)
+}
+
+// Applying what's left.
+
+spec fn lists(singles: [PageUse], spans: [Span], page: Int) -> Bool {
+  singles.any(use => use.page == page) or spans.any(span => span.has(page))
+}
+
+spec fn has_used(singles: [PageUse], spans: [Span], before: Pages, after: Pages) -> Bool {
+  every i, page in after.each() {
+    page == if lists(singles, spans, i) { just_used() } else { before.each()[i] }
+  }
+}
+
+// The singles and the spans have only pages that their touches name, and all that aren't used yet.
+spec fn are_rest(singles: [PageUse], spans: [Span], touches: [Touch], pages: Pages) -> Bool {
+  every t: Int, page: Int {
+    if singles_have(singles, t, page) or spans_have(spans, t, page) {
+      0 <= t < touches.size and touches[t].names(page)
+    } else {
+      not (0 <= t < touches.size and 0 <= page < pages.total and touches[t].names(page))
+        or pages.each()[page] == just_used()
+    }
+  }
+}
+
+proof fn rest_is_left(
+  touches: [Touch],
+  sorted: [Span],
+  covers: [Cover],
+  singles: [PageUse],
+  postponed: [Span],
+  start: Pages,
+  joined: Pages,
+) {
+  require joined.is_only_used(start), lists_ranges(sorted, touches), are_used(covers, joined)
+  require has_applied(sorted, postponed, start, joined), has_sifted(singles, touches, covers)
+  claim are_rest(singles, postponed, touches, joined)
+  claim every i, page in joined.each() {
+    page == start.each()[i] or touches.any(touch => touch.names(i))
+  } by {
+    if sorted.first_where(span => span.has(i)) is some(span) {
+      prove spans_have(sorted, span.touch, i)
+      prove touches[span.touch].names(i)
+    }
+  }
+}
+
+proof fn all_are_used(
+  touches: [Touch],
+  singles: [PageUse],
+  spans: [Span],
+  start: Pages,
+  joined: Pages,
+  end: Pages,
+) {
+  require joined.is_only_used(start), end.is_only_used(joined)
+  require are_rest(singles, spans, touches, joined), has_used(singles, spans, joined, end)
+  require every i, page in joined.each() {
+    page == start.each()[i] or touches.any(touch => touch.names(i))
+  }
+
+  claim uses_just_named(touches, start, end)
+
+  prove every i in 0..end.total {
+    not lists(singles, spans, i) or touches.any(touch => touch.names(i))
+  } by {
+    if singles.first_where(use => use.page == i) is some(use) {
+      prove singles_have(singles, use.touch, i)
+      prove touches[use.touch].names(i)
+    } else if spans.first_where(span => span.has(i)) is some(span) {
+      prove spans_have(spans, span.touch, i)
+      prove touches[span.touch].names(i)
+    }
+  }
+
+  prove every i in 0..end.total {
+    not touches.any(touch => touch.names(i)) or end.each()[i] == just_used()
+  } by {
+    if touches.find_where(touch => touch.names(i)) is some(t) {
+      prove singles_have(singles, t, i)
+        or spans_have(spans, t, i)
+        or joined.each()[i] == just_used()
+    }
+  }
 }

@@ -7,7 +7,7 @@ part cells, proofs/cells, proofs/pages
 import ./ages { Histogram, Threshold, empty_histogram, max_age }
 import ./blocks { Block, block_size }
 import ./idle { Saved, Scans }
-import ./rules { Page, count_idle, count_slow, just_used, records_reuses }
+import ./rules { Page, count_due, count_idle, count_slow, just_used, records_reuses }
 import ./runs { Offset, Runs, zone_size }
 
 // This is as many items as a List can hold, and far more than will fit in memory.
@@ -189,9 +189,39 @@ pub fn Pages.prefetch(self, wanted: [PageUse]) -> Bool {
   true
 }
 
+// True if each slow page's first use is by the touch that `firsts` has for it.
+pub spec fn Pages.meets_firsts(self, wanted: [PageUse], firsts: [Int]) -> Bool {
+  every j, use in wanted {
+    use.page >= @total
+      or not @each()[use.page].is_slow
+      or firsts.get(use.page) == Int(use.touch)
+      or wanted[..j].any(earlier => earlier.page == use.page)
+  }
+}
+
+// True if each touch's count has gained just the faults that are no longer due to it.
+pub spec fn Pages.charges(
+  self,
+  before: Pages,
+  firsts: [Int],
+  old_faults: [Size],
+  faults: [Size],
+) -> Bool {
+  faults.size == old_faults.size and every t in 0..faults.size {
+    faults[t] - old_faults[t] == count_due(before.each(), firsts, t) - count_due(@each(), firsts, t)
+  }
+}
+
 // Uses the pages in order, and adds each fault to its touch's count.
-pub simd fn Pages.touch_each(edit self, wanted: [PageUse], edit faults: [Size]) {
+pub simd fn Pages.touch_each(
+  edit self,
+  wanted: [PageUse],
+  edit faults: [Size],
+  firsts: ProofOnly<List<Int>>,
+) {
   require every use in wanted { use.page < @total }
+  proved require @meets_firsts(wanted, firsts)
+  claim @charges(old self, firsts, old faults, faults)
   claim @total == old @total and every i, page in @each() {
     page == if wanted.any(use => use.page == i) { just_used() } else { (old self).each()[i] }
   }
@@ -208,9 +238,12 @@ pub simd fn Pages.touch_each(edit self, wanted: [PageUse], edit faults: [Size]) 
         }
     }
 
+    invariant @charges(old self, firsts, old faults, faults)
+
     spec before = @cells
     fault = @cells.touch_page(use.page, edit @reuses)
     proof use_changes_counts(before, @cells, use.page, use.page + 1)
+    proof use_changes_due(before.pages_in(0, @total), @cells.pages_in(0, @total), firsts, use.touch)
     faults[use.touch] += fault
     @slow -= fault
   }

@@ -33,3 +33,14 @@ pub spec fn count_idle(pages: [Page], age: Int) -> Int { pages.count(page => pag
 pub spec fn records_reuses(before: Histogram, after: Histogram, pages: [Page]) -> Bool {
   every age in 0..=max_age { after[age] == before[age] + count_idle(pages, age) }
 }
+
+// How many of the slow pages will be a fault of this touch. `firsts` has the first touch to name
+// each.
+pub spec fn count_due(pages: [Page], firsts: [Int], touch: Int) -> Int {
+  decreases pages.size
+  claim result >= 0
+
+  last = pages.last() else return 0
+  count_due(pages[..pages.size - 1], firsts, touch)
+    + Int(last.is_slow and firsts.get(pages.size - 1) == touch)
+}

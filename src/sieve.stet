@@ -9,9 +9,9 @@ part proofs/sieve
 import masks
 import ./idle { all_places }
 import ./packed { Packed, Part }
-import ./pages { PageUse, Pages, Range }
+import ./pages { PageUse, Pages, Range, use_changes_due }
 import ./policy { Seconds }
-import ./rules { just_used }
+import ./rules { Page, count_due, just_used }
 
 const width = 64
 
@@ -38,6 +38,26 @@ pub spec fn uses_just_named(touches: [Touch], before: Pages, after: Pages) -> Bo
   every i, page in after.each() {
     page == if touches.any(touch => touch.names(i)) { just_used() } else { before.each()[i] }
   }
+}
+
+// For each page, the first touch that names it, or -1.
+pub spec fn first_touches(touches: [Touch], total: Size) -> List<Int> {
+  claim result.size == total
+  claim every page in 0..total { result[page] == first_touch(touches, page) }
+
+  range_list(0, total).map(page => first_touch(touches, page))
+}
+
+spec fn first_touch(touches: [Touch], page: Int) -> Int {
+  claim -1 <= result < touches.size and (result < 0 or touches[result].names(page))
+  claim every t in 0..touches.size { not touches[t].names(page) or 0 <= result <= t }
+
+  touches.find_where(touch => touch.names(page)) else -1
+}
+
+// The faults of touch `t`: the slow pages that it's the first to name.
+pub spec fn faults_of(touches: [Touch], t: Int, pages: Pages) -> Int {
+  count_due(pages.each(), first_touches(touches, pages.total), t)
 }
 
 // A touch names a page that the container doesn't have. The others may have been partly applied.
@@ -71,6 +91,10 @@ fn Sieve.count_faults(edit self, edit pages: Pages, touches: [Touch]) {
   claim pages.is_only_used(old pages)
   claim if succeeds { @faults.sum() == old pages.slow - pages.slow }
   claim if succeeds { uses_just_named(touches, old pages, pages) }
+  claim if succeeds {
+    @faults.size == touches.size
+      and every t, faults in @faults { faults == faults_of(touches, t, old pages) }
+  }
 
   @sort_spans(touches, pages.total)
   @join_spans(edit pages)
@@ -84,13 +108,29 @@ fn Sieve.count_faults(edit self, edit pages: Pages, touches: [Touch]) {
   @postponed.sort_by(span => span.touch)
   proof reordering_keeps_pages(unsorted, @postponed)
   proof rest_is_left(touches, @sorted, @covers, singles, @postponed, old pages, joined)
-  use_in_order(singles, @postponed, edit pages, edit @faults)
+  proof firsts_are_left(touches, singles, @postponed, joined)
+  use_in_order(
+    singles,
+    @postponed,
+    edit pages,
+    edit @faults,
+    proof_only(first_touches(touches, pages.total)),
+  )
   proof all_are_used(touches, singles, @postponed, old pages, joined, pages)
+  proof all_are_charged(touches, old pages, joined, pages)
 }
 
 // Uses the singles and the spans in the order of their touches, and adds each fault to its touch's
 // count.
-inline fn use_in_order(singles: [PageUse], spans: [Span], edit pages: Pages, edit faults: [Size]) {
+inline fn use_in_order(
+  singles: [PageUse],
+  spans: [Span],
+  edit pages: Pages,
+  edit faults: [Size],
+  firsts: ProofOnly<List<Int>>,
+) {
+  proved require go_by_touch(singles, spans) and have_firsts(singles, spans, firsts, pages)
+  claim pages.charges(old pages, firsts, old faults, faults)
   claim pages.is_only_used(old pages) and has_used(singles, spans, old pages, pages)
   claim faults.sum() + pages.slow == (old faults).sum() + old pages.slow
 
@@ -99,14 +139,21 @@ inline fn use_in_order(singles: [PageUse], spans: [Span], edit pages: Pages, edi
     invariant done <= singles.size and pages.is_only_used(old pages)
     invariant has_used(singles[..done], spans[..i], old pages, pages)
     invariant faults.sum() + pages.slow == (old faults).sum() + old pages.slow
+    invariant pages.charges(old pages, firsts, old faults, faults)
 
     end = singles.partition_point(single => single.touch < span.touch)
-    pages.touch_each(singles[done..end], edit faults)
+    proof singles_are_first(singles, spans, firsts, old pages, pages, done, end, i)
+    pages.touch_each(singles[done..end], edit faults, firsts)
+    spec before = pages
+    prove has_used(singles[..end], spans[..i], old pages, pages)
+    proof span_is_first(singles, spans, firsts, old pages, pages, end, i)
     faults[span.touch] += pages.touch(Range { first: span.first, last: span.last })
+    proof use_changes_due(before.each(), pages.each(), firsts, span.touch)
     done = end
   }
 
-  pages.touch_each(singles[done..], edit faults)
+  proof singles_are_first(singles, spans, firsts, old pages, pages, done, singles.size, spans.size)
+  pages.touch_each(singles[done..], edit faults, firsts)
 }
 
 // Leaves the touches' ranges in `sorted`, in order of their first pages.

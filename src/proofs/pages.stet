@@ -54,6 +54,24 @@ proof fn none_came_back(before: [Page], after: [Page]) {
   }
 }
 
+// If all the pages that came back were due to one touch, no other touch's count changes.
+pub proof fn use_changes_due(before: [Page], after: [Page], firsts: [Int], touch: Int) {
+  require after.size == before.size
+  require every i, page in after {
+    page.is_slow == before[i].is_slow or (before[i].is_slow and firsts.get(i) == touch)
+  }
+
+  decreases before.size
+  claim every t: Int {
+    count_due(before, firsts, t) - count_due(after, firsts, t)
+      == if t == touch { count_slow(before) - count_slow(after) } else { 0 }
+  }
+
+  if before.size > 0 {
+    use_changes_due(before[..before.size - 1], after[..before.size - 1], firsts, touch)
+  }
+}
+
 // A step finds its pages as they were when the walk began.
 proof fn counts_add_up(start: Cells, now: Cells, first: Int, at: Int, end: Int) {
   require first <= at <= end, every page in at..end { now.page(page) == start.page(page) }

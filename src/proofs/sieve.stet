@@ -1,4 +1,5 @@
-// Why the spans, the covers and the single pages stand for just what the touches name.
+// Why the spans, the covers and the single pages stand for just what the touches name, and why each
+// fault goes to the first touch that names its page.
 part of sieve
 
 spec fn Span.has(self, page: Int) -> Bool { @first <= page <= @last }
@@ -359,4 +360,115 @@ proof fn all_are_used(
         or joined.each()[i] == just_used()
     }
   }
+}
+
+// Putting each fault down to a touch.
+
+spec fn go_by_touch(singles: [PageUse], spans: [Span]) -> Bool {
+  (every j in 0..singles.size {
+    every i in 0..j { singles[i].touch <= singles[j].touch }
+  })
+    and every j in 0..spans.size {
+      every i in 0..j { spans[i].touch <= spans[j].touch }
+    }
+}
+
+spec fn either_has(singles: [PageUse], spans: [Span], touch: Int, page: Int) -> Bool {
+  singles_have(singles, touch, page) or spans_have(spans, touch, page)
+}
+
+// A slow page that's listed for any touch is listed for its first, and for none before that.
+spec fn have_firsts(singles: [PageUse], spans: [Span], firsts: [Int], pages: Pages) -> Bool {
+  firsts.size == pages.total and every t: Int, page: Int {
+    if 0 <= page < pages.total
+        and pages.each()[page].is_slow
+        and either_has(singles, spans, t, page) {
+      firsts[page] <= t and either_has(singles, spans, firsts[page], page)
+    }
+  }
+}
+
+proof fn firsts_are_left(touches: [Touch], singles: [PageUse], spans: [Span], pages: Pages) {
+  require are_rest(singles, spans, touches, pages)
+  claim have_firsts(singles, spans, first_touches(touches, pages.total), pages)
+}
+
+// The singles in `done..end` come before the spans from `next` on.
+proof fn singles_are_first(
+  singles: [PageUse],
+  spans: [Span],
+  firsts: [Int],
+  start: Pages,
+  now: Pages,
+  done: Size,
+  end: Size,
+  next: Size,
+) {
+  require go_by_touch(singles, spans), have_firsts(singles, spans, firsts, start)
+  require done <= singles.size, end <= singles.size, next <= spans.size, now.total == start.total
+  require has_used(singles[..done], spans[..next], start, now)
+  require next == spans.size or every use in singles[..end] { use.touch < spans[next].touch }
+  claim done > end or now.meets_firsts(singles[done..end], firsts)
+
+  prove every j in done..end {
+    page = Int(singles[j].page)
+    page >= now.total
+      or not now.each()[page].is_slow
+      or firsts[page] == singles[j].touch
+      or singles[done..j].any(earlier => earlier.page == page)
+  } by {
+    prove singles_have(singles, singles[j].touch, singles[j].page)
+  }
+}
+
+// A span comes after all the singles of earlier touches.
+proof fn span_is_first(
+  singles: [PageUse],
+  spans: [Span],
+  firsts: [Int],
+  start: Pages,
+  now: Pages,
+  done: Size,
+  next: Size,
+) {
+  require go_by_touch(singles, spans), have_firsts(singles, spans, firsts, start)
+  require done <= singles.size, next < spans.size, now.total == start.total
+  require has_used(singles[..done], spans[..next], start, now)
+  require every use in singles[done..] { use.touch >= spans[next].touch }
+  claim every page in 0..now.total {
+    if spans[next].has(page) and now.each()[page].is_slow { firsts[page] == spans[next].touch }
+  } by {
+    prove spans_have(spans, spans[next].touch, page)
+  }
+}
+
+proof fn same_are_due(a: [Page], b: [Page], firsts: [Int]) {
+  require a.size == b.size, every i, page in a { page.is_slow == b[i].is_slow }
+  claim every t: Int { count_due(a, firsts, t) == count_due(b, firsts, t) }
+
+  use_changes_due(a, b, firsts, 0)
+  use_changes_due(a, b, firsts, 1)
+}
+
+proof fn none_are_due(pages: [Page], firsts: [Int]) {
+  require every i, page in pages { not page.is_slow or firsts.get(i) == -1 }
+  decreases pages.size
+  claim every t: Size { count_due(pages, firsts, t) == 0 }
+
+  if pages.size > 0 { none_are_due(pages[..pages.size - 1], firsts) }
+}
+
+// Joining left all the faults still due, and none is once the rest has been applied.
+proof fn all_are_charged(touches: [Touch], start: Pages, joined: Pages, end: Pages) {
+  require joined.total == start.total,
+    end.total == start.total,
+    uses_just_named(touches, start, end)
+  require every i, page in joined.each() { page.is_slow == start.each()[i].is_slow }
+  claim every t in 0..touches.size {
+    faults_of(touches, t, joined) == faults_of(touches, t, start)
+      and faults_of(touches, t, end) == 0
+  }
+
+  same_are_due(joined.each(), start.each(), first_touches(touches, start.total))
+  none_are_due(end.each(), first_touches(touches, start.total))
 }

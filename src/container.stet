@@ -3,7 +3,7 @@ import ./ages { Threshold, faults_under, lowest_threshold, max_age }
 import ./pages { PageCount, Pages, Range }
 import ./policy { Policy, Seconds }
 import ./rules { just_used }
-import ./sieve { Sieve, Touch, uses_just_named }
+import ./sieve { Sieve, Touch, faults_of, uses_just_named }
 import ./window { Ended, Window, total_faults, worst_faults }
 
 pub type Container {
@@ -30,6 +30,17 @@ pub type Container {
     identical(@pages, old @pages) and @latest_use == old @latest_use
   }
 
+  // Nor can the memory saved change in any other way.
+  claim every method except [touch, touch_together, scan] {
+    every time: Seconds { @saved_by(time) == (old self).saved_by(time) }
+  }
+
+// The page-seconds that it will have saved by `time`, if no page changes its tier until then. That
+// grows by one for each slow page each second, so it only has to be kept right as pages move.
+spec fn Container.saved_by(self, time: Seconds) -> Int {
+  @slow_page_seconds + @pages.slow * (time - @accounted_until)
+}
+
 // How a container did over its whole life.
 pub data Summary {
   name: Text,
@@ -40,11 +51,12 @@ pub data Summary {
   slow_page_seconds: i128,
   faults: Size,
   worst_window: Size,  // the most faults in any one window
-}
+} where 0 <= slow_page_seconds <= i128(pages) * lifetime
 
 pub fn Container.new(name: Str, total: PageCount, now: Seconds, policy: Policy) -> Container {
   claim result.policy == policy and result.started == now and result.latest_use == now
   claim result.pages.total == total and result.pages.slow == 0 and result.window.history.is_empty()
+  claim result.saved_by(now) == 0
 
   Container {
     name,
@@ -60,7 +72,7 @@ pub fn Container.new(name: Str, total: PageCount, now: Seconds, policy: Policy) 
 pub fn Container.touch(edit self, now: Seconds, ranges: [Range]) {
   require every range in ranges { range.last < @pages.total }
   claim @latest_use == max(old @latest_use, now)
-  claim @follows_uses(old self)
+  claim @follows_uses(old self) and @saved_by(now) == (old self).saved_by(now)
   claim every i, page in @pages.each() {
     page == if ranges.any(range => range.has(i)) { just_used() } else { (old @pages).each()[i] }
   }
@@ -77,6 +89,12 @@ pub fn Container.touch_together(edit self, touches: [Touch], edit sieve: Sieve) 
     @follows_uses(old self) and uses_just_named(touches, old @pages, @pages)
   }
 
+  // A page stops counting as saved at the time of the first touch that names it.
+  claim if succeeds {
+    time = touches.last()?.time else 0
+    @saved_by(time) == (old self).saved_by(time) - lost_by(time, touches, touches.size, old @pages)
+  }
+
   end = touches.last()?.time else return
   @latest_use = proof_only(latest_time(@latest_use, touches))
 
@@ -84,9 +102,20 @@ pub fn Container.touch_together(edit self, touches: [Touch], edit sieve: Sieve) 
   @account_until(end)
   each_touch = sieve.apply(edit @pages, touches)
   for i, faults in each_touch {
+    invariant @slow_page_seconds == (old self).saved_by(end) - lost_by(end, touches, i, old @pages)
+
     @period_faults += faults
     @slow_page_seconds -= i128(faults) * (end - touches[i].time)
   }
+}
+
+// The page-seconds up to `time` that the faults of the first `count` touches have cost.
+spec fn lost_by(time: Seconds, touches: [Touch], count: Int, pages: Pages) -> Int {
+  decreases max(count, 0)
+
+  touch = touches.get(count - 1) else return 0
+  lost_by(time, touches, count - 1, pages)
+    + faults_of(touches, count - 1, pages) * (time - touch.time)
 }
 
 // Between scans, each page that leaves slow memory is one fault, and nothing else is. No page goes
@@ -115,6 +144,7 @@ pub fn Container.scan(edit self, now: Seconds) -> Size {
   proved require @latest_use < now
   claim @latest_use == old @latest_use
   claim @faults + @period_faults == old @faults + old @period_faults
+  claim @saved_by(now) == (old self).saved_by(now)
 
   // The threshold is the lowest that the window's histogram allows.
   claim if @threshold is some(chosen) {
@@ -163,6 +193,7 @@ pub fn Container.stop(edit self, now: Seconds) -> Summary {
   claim result.pages == @pages.total
     and result.slow_pages == @pages.each().count(page => page.is_slow)
   claim result.faults == old @faults + old @period_faults
+  claim result.slow_page_seconds == (old self).saved_by(now)
   claim result.lifetime == now - @started and result.threshold == old @threshold
 
   // The worst window is taken over all its periods, and the unfinished one is the last of them.

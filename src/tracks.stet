@@ -9,7 +9,7 @@ import ./damage { BadLine, Problem }
 import ./pages { PageCount, Range }
 import ./pieces { Line, Piece }
 import ./policy { Policy, Seconds }
-import ./sieve { Sieve, Touch }
+import ./sieve { Sieve, Touch, uses_just_named }
 
 // A scan that changed a container's threshold or moved some of its pages. `fast` and `slow` are the
 // pages in each tier afterward.
@@ -79,8 +79,7 @@ pub fn Track.replay(
         number = before + line.number
         if number < resumes_at { continue }
         if number > resumes_at and line.action is :start(total) and total > many_pages {
-          @flush(edit waiting)
-          @advance_to(line.time)
+          @advance_to(line.time, edit waiting)
           @paused_at = number
           return
         }
@@ -91,8 +90,7 @@ pub fn Track.replay(
       before += piece.line_count
     }
 
-    @flush(edit waiting)
-    @advance_to(end)
+    @advance_to(end, edit waiting)
   } catch bad {
     @damage = bad
   }
@@ -111,8 +109,7 @@ fn Track.add_line(
   claim if succeeds { @is_period_of(waiting) }
 
   if line.action is not :packed_touch(_, _) or line.time >= (@running?.next_scan else 0) {
-    @flush(edit waiting)
-    @advance_to(line.time)
+    @advance_to(line.time, edit waiting)
   }
 
   {
@@ -139,6 +136,10 @@ fn Track.add_line(
 fn Track.flush(edit self, edit waiting: Waiting) {
   proved require @is_period_of(waiting)
   claim if succeeds { waiting.touches.is_empty() }
+  claim if succeeds and old @running is some(was) {
+    @running is some(running)
+      and uses_just_named(old waiting.touches, was.container.pages, running.container.pages)
+  }
 
   edit running = @running else return
   running.container.touch_together(waiting.touches, edit waiting.sieve) catch _ {
@@ -188,9 +189,16 @@ fn first_scan_after(time: Seconds, policy: Policy) -> Int {
   (time / policy.period + 1) * policy.period
 }
 
-fn Track.advance_to(edit self, time: Seconds) {
-  claim if @running is some(running) { time < running.next_scan }
+// Applies the touches that are waiting, and then runs the scans up to `time`.
+fn Track.advance_to(edit self, time: Seconds, edit waiting: Waiting) {
+  proved require @is_period_of(waiting)
+  claim if succeeds { waiting.touches.is_empty() }
+  claim if succeeds and @running is some(running) { time < running.next_scan }
 
+  // No scan runs while a use from before it is still waiting.
+  claim before Running.scan(_, _) { Track.flush returned _ }
+
+  @flush(edit waiting)
   edit running = @running else return
   if time < running.next_scan { return }
 

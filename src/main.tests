@@ -82,6 +82,24 @@ test "a damaged trace gets a line number and no report" with scenarios {
     expect run_command(small_options, input: "0 start a 2\n1 tou")
       == refusal(1, "line 2: expected start, touch or stop after the time")
     expect run_command(small_options, input: "0 stop a") == refusal(1, "line 1: a isn't running")
+    expect run_command(small_options, input: "0 start a 2\n0 start a 2")
+      == refusal(1, "line 2: a is already running")
+    expect run_command(small_options, input: "5 start a 2\n4 stop a")
+      == refusal(1, "line 2: the time is before the previous event's, which was 5")
+    expect run_command(small_options, input: "\n0 start a 2\n1 touch a 1-0\n#{" ".repeat(80)}")
+      == refusal(1, "line 3: a range of pages ends before it begins")
+    expect run_command(small_options, input: "0 start a 2\r")
+      == refusal(1, "line 1: expected a number of pages, from 1 to 2^48")
+  })
+}
+
+test "the decisions before a damaged line are still listed" with scenarios {
+  with_tool(() => {
+    expect run_command("--decisions {small_options}", input: "0 start a 2\n20 stop b\n60 stop a\n")
+      == CommandResult {
+        ..refusal(1, "line 2: b isn't running"),
+        stdout: "{report.decisions_header}20\ta\t10\t2\t0\t2\n",
+      }
   })
 }
 

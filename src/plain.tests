@@ -190,3 +190,40 @@ test "a name's lines carry on after a start that had to wait" {
   policy = Policy { period: 1, window: 1, fault_limit: 0 }
   expect in_batches(text, policy, seed: each(0..4)) == plainly(text, policy)
 }
+
+// Lines near the end of a piece aren't packed, so this follows those that have to be.
+const padding = "# {"-".repeat(80)}\n"
+
+test "touches that were waiting aren't lost at a start that has to wait" {
+  set_time_limit(120s)
+  text = """
+    0 start a 4
+    3 touch a 1 {each(2, 4)}
+    3 start a {(1 << 32) + 1}
+    {padding}
+    """
+
+  policy = Policy { period: 1, window: 1, fault_limit: 0 }
+  expect in_batches(text, policy, seed: each(0..8)) == plainly(text, policy)
+}
+
+test "one line that doesn't fit the others is refused, wherever it is" (seed: u32) {
+  var rng = random.new(seed)
+  (trace, policy) = (any_trace(edit rng), any_policy(edit rng))
+  lines = trace.split_inclusive('\n').list()
+  at = rng.below(lines.size)
+  event = events.parse(lines[at].trim_end()) else return
+  (time, name) = (event.time, event.name.utf8_lossy())
+  misfit = each(
+    "{time} touch {name} 0 {1 << 18} 0",
+    "{time} touch {name} 0-{1 << 18}",
+    "{time} touch {name} 0 1-0",
+    "{time} touch other 0",
+    "{time - 1} touch {name} 0",
+  )
+
+  text = concat([concat(lines[..=at]), "{misfit}\n", concat(lines[at + 1..])])
+  results = in_batches(text, policy, seed)
+  expect results.refusal is some(refusal) and refusal.starts_with("{at + 2}: ")
+  expect results == plainly(text, policy)
+}

@@ -23,6 +23,14 @@ expect_exit 0 "$PROGRAM" trace --period 10s --window 20s --fault-limit 0
 expect_text out 'Saved: 6.5 KiB of 16.0 KiB (40.6%), on average over 40s'
 expect_text out 'Faults: 1'
 
+# A named pipe has no size, so it has to be read in order.
+cp out expected
+mkfifo pipe
+timeout 60 sh -c 'cat trace > pipe' &
+expect_exit 0 "$PROGRAM" pipe --period 10s --window 20s --fault-limit 0
+wait
+cmp expected out
+
 echo '41 touch web 0' >> trace
 expect_exit 1 "$PROGRAM" --fault-limit 0 < trace
 expect_text err "line 4: web isn't running"

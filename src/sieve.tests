@@ -58,6 +58,14 @@ test "containers at the largest size whose ranges are sorted by counting" {
   expect apply_lines(edit sieve, edit pages, lines) == [6, 6, 1]
 }
 
+test "a range that begins too late to be sorted by counting" {
+  set_time_limit(120s)
+  var sieve = Sieve.new(), pages = Pages.new((1 << 26) + 2)
+  for _ in 0..2 { _ = pages.scan(1) }
+  lines = [1 << 26, 0].map(first => [Range { first, last: first + 1 }].list())
+  expect apply_lines(edit sieve, edit pages, lines) == [2, 2]
+}
+
 test "a page past the end is noticed, alone or in a range" {
   var sieve = Sieve.new(), pages = Pages.new(100)
   lines: List<List<Range>> = [

@@ -102,6 +102,7 @@ pub fn Container.touch_together(edit self, touches: [Touch], edit sieve: Sieve) 
   @account_until(end)
   each_touch = sieve.apply(edit @pages, touches)
   for i, faults in each_touch {
+    // The faults of the touches so far have been taken back.
     invariant @slow_page_seconds == (old self).saved_by(end) - lost_by(end, touches, i, old @pages)
 
     @period_faults += faults

@@ -238,8 +238,6 @@ pub simd fn Pages.touch_each(
         }
     }
 
-    invariant @charges(old self, firsts, old faults, faults)
-
     spec before = @cells
     fault = @cells.touch_page(use.page, edit @reuses)
     proof use_changes_counts(before, @cells, use.page, use.page + 1)

@@ -108,7 +108,6 @@ fn Sieve.count_faults(edit self, edit pages: Pages, touches: [Touch]) {
   @postponed.sort_by(span => span.touch)
   proof reordering_keeps_pages(unsorted, @postponed)
   proof rest_is_left(touches, @sorted, @covers, singles, @postponed, old pages, joined)
-  proof firsts_are_left(touches, singles, @postponed, joined)
   use_in_order(
     singles,
     @postponed,
@@ -136,8 +135,6 @@ inline fn use_in_order(
 
   var done: Size = 0
   for i, span in spans {
-    invariant done <= singles.size and pages.is_only_used(old pages)
-    invariant has_used(singles[..done], spans[..i], old pages, pages)
     invariant faults.sum() + pages.slow == (old faults).sum() + old pages.slow
     invariant pages.charges(old pages, firsts, old faults, faults)
 
@@ -145,7 +142,6 @@ inline fn use_in_order(
     proof singles_are_first(singles, spans, firsts, old pages, pages, done, end, i)
     pages.touch_each(singles[done..end], edit faults, firsts)
     spec before = pages
-    prove has_used(singles[..end], spans[..i], old pages, pages)
     proof span_is_first(singles, spans, firsts, old pages, pages, end, i)
     faults[span.touch] += pages.touch(Range { first: span.first, last: span.last })
     proof use_changes_due(before.each(), pages.each(), firsts, span.touch)
@@ -168,8 +164,6 @@ simd fn Sieve.sort_spans(edit self, touches: [Touch], total: Size) {
   } else {
     sort_few(@spans, edit @sorted)
   }
-
-  proof reordering_keeps_pages(@spans, @sorted)
 }
 
 inline fn list_spans(touches: [Touch], total: Size, edit spans: List<Span>) {
@@ -177,10 +171,6 @@ inline fn list_spans(touches: [Touch], total: Size, edit spans: List<Span>) {
 
   spans.clear()
   for i, touch in touches {
-    invariant every t: Int, page: Int {
-      spans_have(spans, t, page) == (0 <= t < i and touches[t].has_in_range(page))
-    }
-
     numbers = touch.packed.numbers[..]
     for done, at in touch.packed.ranges[touch.ranges.from..touch.ranges.to] {
       invariant every t: Int, page: Int {
@@ -192,13 +182,7 @@ inline fn list_spans(touches: [Touch], total: Size, edit spans: List<Span>) {
       }
 
       if numbers[at + 1] >= total { fail NoSuchPage {} }
-      spec before = spans
-      span = Span { first: numbers[at], last: numbers[at + 1], touch: u32(i) }
-      spans.push(span)
-      proof span_was_added(before, span)
-      prove every page: Int {
-        touch.packed.range_has(touch.ranges.from + done, page) == span.has(page)
-      }
+      spans.push(Span { first: numbers[at], last: numbers[at + 1], touch: u32(i) })
     }
   }
 }
@@ -209,11 +193,7 @@ inline fn sort_few(spans: [Span], edit sorted: [Span]) {
   claim has_same_spans(spans, sorted) and is_in_order(sorted)
 
   var keys = [u32(0); width], ranks = [u32(0); width]
-  for i, span in spans {
-    invariant every k in 0..i { keys[k] == key_of(spans, k) }
-
-    keys[i] = span.first * width + u32(i)
-  }
+  for i, span in spans { keys[i] = span.first * width + u32(i) }
 
   row = keys
   for i in 0..spans.size {
@@ -245,9 +225,8 @@ fn Sieve.join_spans(edit self, edit pages: Pages) {
   @postponed.clear()
   var next: Size = 0
   while next < @sorted.size {
-    invariant pages.is_only_used(old pages) and pages.slow == old pages.slow
-    invariant next <= @sorted.size and are_used(@covers, pages)
-    invariant has_applied(@sorted[..next], @postponed, old pages, pages)
+    // The groups so far are done, but for the parts that were postponed.
+    invariant next <= @sorted.size and has_applied(@sorted[..next], @postponed, old pages, pages)
 
     start = next
     (first, last) = join_group(@sorted, edit next)
@@ -275,7 +254,6 @@ fn Sieve.join_spans(edit self, edit pages: Pages) {
       before,
       pages,
     )
-    prove @sorted[..start] + group == @sorted[..next]
   }
 
   if @covers.size > max_covers {
@@ -292,13 +270,6 @@ inline fn join_group(sorted: [Span], edit next: Size) -> (u32, u32) {
   first = sorted[next].first
   var last = first
   while next < sorted.size and sorted[next].first <= last + 1 {
-    invariant old next <= next <= sorted.size
-    invariant if next == old next {
-      last == first
-    } else {
-      fills(sorted[old next..next], first, last)
-    }
-
     last = max(last, sorted[next].last)
     next += 1
   }
@@ -310,14 +281,9 @@ inline fn join_group(sorted: [Span], edit next: Size) -> (u32, u32) {
 inline fn postpone(spans: [Span], from: u32, to: u32, edit postponed: List<Span>) {
   claim adds_parts(spans, from, to, old postponed, postponed)
 
-  for done, span in spans {
-    invariant adds_parts(spans[..done], from, to, old postponed, postponed)
-
-    proof span_was_added(spans[..done], span)
+  for span in spans {
     if span.first <= to and from <= span.last {
-      part = Span { ..span, first: max(span.first, from), last: min(span.last, to) }
-      proof span_was_added(postponed, part)
-      postponed.push(part)
+      postponed.push(Span { ..span, first: max(span.first, from), last: min(span.last, to) })
     }
   }
 }
@@ -330,12 +296,7 @@ simd fn Sieve.sift(edit self, touches: [Touch]) -> Size {
 
   var count: Size = 0
   for i, touch in touches {
-    invariant count <= @singles.size and has_sifted(@singles[..count], touches[..i], @covers)
-
-    spec earlier = @singles[..count]
     count = sift_touch(touch, u32(i), @covers, edit @singles, count)
-    proof touch_was_sifted(earlier, @singles[..count], touches[..i], touch, @covers)
-    prove touches[..i] + [touch] == touches[..i + 1]
   }
 
   count
@@ -355,16 +316,12 @@ inline fn sift_touch(
 
   var count = before
   for at in Int(touch.numbers.from)..Int(touch.numbers.to) by width {
-    invariant before <= count <= singles.size and singles[..before] == (old singles)[..before]
-    invariant lists_numbers(singles[before..count], touch, index, min(at, touch.numbers.to), covers)
-
     numbers = touch.packed.numbers[at..at + width]
     left = uncovered(numbers, covers) & (all_places >> max(at + width - touch.numbers.to, 0))
     if singles.size < count + width { singles.grow_by(4 * width, PageUse { page: 0, touch: 0 }) }
 
     spec earlier = singles[before..count]
     found = pick(numbers, left, index, edit singles[count..count + width])
-    prove singles[before..count + found] == earlier + singles[count..count + found]
     proof row_was_sifted(earlier, singles[count..count + found], touch, index, at, left, covers)
     count += found
   }

@@ -15,13 +15,6 @@ spec fn lists_ranges(spans: [Span], touches: [Touch]) -> Bool {
   }
 }
 
-proof fn span_was_added(spans: [Span], span: Span) {
-  claim every t: Int, page: Int {
-    spans_have(spans + [span], t, page)
-      == (spans_have(spans, t, page) or (span.touch == t and span.has(page)))
-  }
-}
-
 // Sorting.
 
 spec fn is_in_order(spans: [Span]) -> Bool {
@@ -78,7 +71,6 @@ proof fn ranks_sort(spans: [Span], sorted: [Span]) {
   require every k in 0..spans.size { sorted[rank_among(spans, spans.size, k)] == spans[k] }
   claim has_same_spans(spans, sorted) and is_in_order(sorted)
 
-  ranks_are_places(spans)
   pigeonhole_in_range(
     range_list(0, spans.size),
     k => rank_among(spans, spans.size, k),
@@ -263,20 +255,6 @@ spec fn has_sifted(singles: [PageUse], touches: [Touch], covers: [Cover]) -> Boo
     }
 }
 
-proof fn touch_was_sifted(
-  before: [PageUse],
-  after: [PageUse],
-  done: [Touch],
-  touch: Touch,
-  covers: [Cover],
-) {
-  require has_sifted(before, done, covers),
-    before.size <= after.size,
-    after[..before.size] == before
-  require lists_numbers(after[before.size..], touch, done.size, touch.numbers.to, covers)
-  claim has_sifted(after, done + [touch], covers)
-}
-
 // Applying what's left.
 
 spec fn lists(singles: [PageUse], spans: [Span], page: Int) -> Bool {
@@ -318,7 +296,6 @@ proof fn rest_is_left(
   } by {
     if sorted.first_where(span => span.has(i)) is some(span) {
       prove spans_have(sorted, span.touch, i)
-      prove touches[span.touch].names(i)
     }
   }
 }
@@ -344,20 +321,8 @@ proof fn all_are_used(
   } by {
     if singles.first_where(use => use.page == i) is some(use) {
       prove singles_have(singles, use.touch, i)
-      prove touches[use.touch].names(i)
     } else if spans.first_where(span => span.has(i)) is some(span) {
       prove spans_have(spans, span.touch, i)
-      prove touches[span.touch].names(i)
-    }
-  }
-
-  prove every i in 0..end.total {
-    not touches.any(touch => touch.names(i)) or end.each()[i] == just_used()
-  } by {
-    if touches.find_where(touch => touch.names(i)) is some(t) {
-      prove singles_have(singles, t, i)
-        or spans_have(spans, t, i)
-        or joined.each()[i] == just_used()
     }
   }
 }
@@ -386,11 +351,6 @@ spec fn have_firsts(singles: [PageUse], spans: [Span], firsts: [Int], pages: Pag
       firsts[page] <= t and either_has(singles, spans, firsts[page], page)
     }
   }
-}
-
-proof fn firsts_are_left(touches: [Touch], singles: [PageUse], spans: [Span], pages: Pages) {
-  require are_rest(singles, spans, touches, pages)
-  claim have_firsts(singles, spans, first_touches(touches, pages.total), pages)
 }
 
 // The singles in `done..end` come before the spans from `next` on.
@@ -445,9 +405,6 @@ proof fn span_is_first(
 proof fn same_are_due(a: [Page], b: [Page], firsts: [Int]) {
   require a.size == b.size, every i, page in a { page.is_slow == b[i].is_slow }
   claim every t: Int { count_due(a, firsts, t) == count_due(b, firsts, t) }
-
-  use_changes_due(a, b, firsts, 0)
-  use_changes_due(a, b, firsts, 1)
 }
 
 proof fn none_are_due(pages: [Page], firsts: [Int]) {

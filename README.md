@@ -52,21 +52,22 @@ Each page has a one-byte age: the number of whole periods that it has sat idle, 
 src/rules.stet says what a use and a scan do to one page. The claims compare the real pages with that, however they're stored, and the lemmas are in src/proofs/.
 
 Proved, for containers of any size:
-- **The threshold** is the lowest that would have met the limit over the container's latest periods, as many as make a window. After its first window, a container only goes without one if none would have. The window's histogram is the sum of those periods' own, and using a range or a page adds each page that was idle to the period's, once, at its age.
+- **The threshold** is the lowest that would have met the limit over the container's latest periods, as many as make a window. After its first window, a container only goes without one if none would have. The window's histogram is the sum of those periods' own, and the period's has each idle page that's used, once, at its age.
 - **A scan moves exactly** the fast pages that have reached the threshold, and brings none back. With no threshold, or in a container's first window, every page stays in its tier. This is proved of each page as it is when it catches up, however many scans it has missed.
 - **The counts are those of the pages:** the slow ones, the fast ones and the idle ones of each age. So fast and slow add up to the total, which never changes.
-- **Between scans,** a page only changes by being used. A container's faults are just the pages that came back from slow memory.
-- **Decisions never use future accesses.** When a scan runs, every use that its container has been given is from an earlier time. That includes touches that wait to be applied together.
+- **Between scans,** a page only changes by being used. Touches use just the pages that they name, even when they're applied together. A container's faults are just the pages that came back from slow memory, and each is put down to the first touch that names its page.
+- **A container's memory saved** grows by one page-second for each slow page each second, from the scan that moves it until that touch or the stop. **Its worst window** is the most faults in as many periods in a row as make a window.
+- **Decisions never use future accesses.** When a scan runs, every use that its container has been given is from an earlier time. That includes touches that wait to be applied together, and those are applied before the scan runs.
 - **Parsing never panics,** whatever the bytes. That covers all of the fast parser and the plain one, from a piece of text to its lines.
 
 Where those proofs stop:
-- Only the parsers and the choice of a threshold from a histogram are proved not to panic. The rest is proved of calls that return. Elsewhere, indexes and sums are checked at run time, as is that the slow count stays between 0 and the total. Running out of memory ends the program with 102.
+- Only the parsers and the choice of a threshold from a histogram are proved not to panic. The rest is proved of calls that return. Elsewhere, indexes and sums are checked at run time, as is that the slow count stays between 0 and the total, and that a container saves no more memory than it holds. Running out of memory ends the program with 102.
 - They begin with the times and pages that a container is given, and end with its decisions and its summary. What comes before and after is only tested.
 
 Only tested:
 - The fast parser reads the same times and pages as the plain one, and each line reaches its container, in order, wherever the pieces and batches end.
-- Touches that are applied together use the pages that their lines name, and each fault is put down to the right line.
-- A scan happens at each multiple of the period, after all the uses before it. Skipping the end of a long silence changes nothing.
-- The memory saved and the worst window are right, and so are the report's wording and the refusal of damaged traces.
+- A scan happens at each multiple of the period. Skipping the end of a long silence changes nothing.
+- The report shows each container's summary, and its averages, shares and totals are right.
+- A damaged trace is refused at the right line, and a sound one isn't.
 
 Those tests compare the program with plain versions that take one line at a time, on damaged traces too, and with a slow model that works from the times of accesses. The model's traces have containers of up to 163,841 pages, and up to 100 pages and ranges to a line. Other tests replace a trace's future and expect the same decisions until then, on containers of millions of pages and on an hour of the busy day.

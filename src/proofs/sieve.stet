@@ -316,13 +316,27 @@ proof fn all_are_used(
 
   claim uses_just_named(touches, start, end)
 
+  // Only named pages are listed.
   prove every i in 0..end.total {
     not lists(singles, spans, i) or touches.any(touch => touch.names(i))
   } by {
     if singles.first_where(use => use.page == i) is some(use) {
       prove singles_have(singles, use.touch, i)
+      prove touches[use.touch].names(i)
     } else if spans.first_where(span => span.has(i)) is some(span) {
       prove spans_have(spans, span.touch, i)
+      prove touches[span.touch].names(i)
+    }
+  }
+
+  // Each named page is listed, or was used when the ranges were joined.
+  prove every i in 0..end.total {
+    not touches.any(touch => touch.names(i)) or end.each()[i] == just_used()
+  } by {
+    if touches.find_where(touch => touch.names(i)) is some(t) {
+      prove singles_have(singles, t, i)
+        or spans_have(spans, t, i)
+        or joined.each()[i] == just_used()
     }
   }
 }

@@ -1,3 +1,4 @@
+import tasks
 import ./damage { Problem }
 
 const strict = Policy { period: 10, window: 20, fault_limit: 0 }
@@ -35,6 +36,14 @@ test "a line that doesn't fit the ones before it is refused" {
   expect replay(["0 start a 2", "1 touch a 0 1-2"]) fails Problem.no_such_page(2, 2)
   expect replay(["0 start a\u{1b}b 2"]) fails Problem.bad_name
   expect replay_text(concat(["0 start ", [u8(0xff)], " 2"]), strict) fails Problem.bad_name
+}
+
+test "damage is refused before later containers can use up the memory between them" {
+  text = "0 stop b\n" + List.filled_by(50, i => "0 start c{i} {1 << 32}\n").join("")
+  limits = tasks.Limits { memory: 64 << 20 }
+  expect tasks.isolated(limits: limits, () => replay_text(text, strict)) fails Problem.not_running(
+    "b"
+  )
 }
 
 test "the largest times, with the longest silence between them" {

@@ -9,7 +9,8 @@ import ./pieces { Piece }
 import ./policy { Policy, Seconds }
 import ./replay { Replay }
 
-// The decisions up to the end or the damage, and then the one or the other.
+// The decisions and the containers up to the end or the damage. A refused trace gets no report, but
+// its summaries show whether anything past the damage was replayed.
 type Results { decisions: List<Text> = [], summaries: List<Summary> = [], refusal: Text? = none }
 
 type Plain {
@@ -67,7 +68,7 @@ fn Plain.stop(edit self, place: Size) {
 }
 
 fn plainly(text: [u8], policy: Policy) -> Results {
-  var plain = Plain { policy }
+  var plain = Plain { policy }, refusal: Text? = none
   for i, line in text.split_inclusive('\n') {
     plain.add_line(i, line.strip_suffix("\r\n") else line.strip_suffix("\n") else line) catch e {
       message = match e {
@@ -75,13 +76,14 @@ fn plainly(text: [u8], policy: Policy) -> Results {
         Problem(problem) => problem.message()
       }
 
-      return Results { decisions: plain.decisions, refusal: "{i + 1}: {message}" }
+      refusal = "{i + 1}: {message}"
+      break
     }
   }
 
   while not plain.running.is_empty() { plain.stop(0) }
   summaries = plain.stopped.sorted_by(((number, _)) => number).map(((_, summary)) => summary)
-  Results { decisions: plain.decisions, summaries }
+  Results { decisions: plain.decisions, summaries, refusal }
 }
 
 // The seed chooses where the pieces and batches end.
@@ -95,7 +97,7 @@ fn in_batches(text: [u8], policy: Policy, seed: Int) -> Results {
       results.decisions.push("{it.time} {name} {threshold} {it.moved} {it.fast} {it.slow}")
     }) catch bad {
       results.refusal = "{bad.number}: {bad.problem.message()}"
-      return results
+      break
     }
   }
 
@@ -156,7 +158,7 @@ test "a replay in batches agrees with the plain one" (seed: u32) {
   expect in_batches(text, policy, seed) == expected
 }
 
-test "a damaged trace is refused at the same line, after the same decisions" (seed: u32) {
+test "a damaged trace is refused at the same line, and nothing past it is replayed" (seed: u32) {
   var rng = random.new(seed), text = any_trace(edit rng)
   policy = any_policy(edit rng)
   for _ in 0..=rng.below(3) {

@@ -14,7 +14,7 @@
 4. Decisions never use future accesses.
 5. Each container's fast and slow pages always add up to its total.
 6. The report is honest: each use of a slow page is one fault, and memory counts as saved only while it's slow.
-7. A damaged trace is refused, with its line number, and never gets a report.
+7. A damaged trace is refused, with its line number, and never gets a report. Nothing past that line is replayed.
 
 ## Other rules
 - Scans happen at each multiple of the period on the trace's clock. An event at the very time of a scan comes after it.

@@ -41,7 +41,7 @@ A line is a time in whole seconds, which never goes back, then an action and a c
 Each page has a one-byte age: the number of whole periods that it has sat idle, up to 255. Each scan adds the ages of the pages that were used again to the container's histogram. A threshold would have caused one fault for each of those at or above it, so the histogram for the last window gives the lowest threshold that would have met the limit. Pages that are at least that old move to the slow tier, and stay there until they're used, which is a fault. Nothing moves if no threshold would have met the limit, or until the container has run for a whole window.
 
 ## How it's made fast
-- The trace is read a few megabytes at a time. All the cores parse a batch, and then share out its containers.
+- The trace is read a few megabytes at a time. All the cores parse a batch, check it for damage, and then share out its containers.
 - Neighboring pages that are equally old share the byte for their age. Memory that's too varied for that has a byte for each page, and takes 1.4 bytes a page in all.
 - A scan works on a count of the pages of each age. A page's own age catches up when it's next used.
 - A period's touches are applied together, so a page that its ranges cover isn't visited again.
@@ -68,6 +68,6 @@ Only tested:
 - The fast parser reads the same times and pages as the plain one, and each line reaches its container, in order, wherever the pieces and batches end.
 - A scan happens at each multiple of the period. Skipping the end of a long silence changes nothing.
 - The report shows each container's summary, and its averages, shares and totals are right.
-- A damaged trace is refused at the right line, and a sound one isn't.
+- A damaged trace is refused at the right line, and nothing past it is replayed. A sound one isn't refused.
 
 Those tests compare the program with plain versions that take one line at a time, on damaged traces too, and with a slow model that works from the times of accesses. The model's traces have containers of up to 163,841 pages, and up to 100 pages and ranges to a line. Other tests replace a trace's future and expect the same decisions until then, on containers of millions of pages and on an hour of the busy day.

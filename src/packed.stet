@@ -49,6 +49,13 @@ pub fn Packed.unpack(self, numbers: Part, ranges: Part) -> List<Range> {
   unpacked
 }
 
+// True if each of a line's numbers is less than `total`.
+pub inline fn Packed.are_below(self, numbers: Part, total: Size) -> Bool {
+  var highest: u32 = 0
+  for number in @numbers[numbers.from..numbers.to] { highest = max(highest, number) }
+  highest < total
+}
+
 // Starts to load the beginning of a line's parts.
 pub inline fn Packed.prefetch(self, numbers: Part, ranges: Part) {
   for at in 0..width by 16 { @numbers.prefetch(Int(numbers.from) + at) }

@@ -175,7 +175,7 @@ test "a damaged trace is refused at the same line, and nothing past it is replay
   expect in_batches(text, policy, seed) == plainly(text, policy)
 }
 
-test "a name's lines carry on after a start that had to wait" {
+test "a container of more than 2^32 pages, with and without damage after it" {
   set_time_limit(120s)
   text = """
     0 start a 4
@@ -196,7 +196,7 @@ test "a name's lines carry on after a start that had to wait" {
 // Lines near the end of a piece aren't packed, so this follows those that have to be.
 const padding = "# {"-".repeat(80)}\n"
 
-test "touches that were waiting aren't lost at a start that has to wait" {
+test "touches that are waiting aren't lost at a start that's refused" {
   set_time_limit(120s)
   text = """
     0 start a 4

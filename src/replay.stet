@@ -1,13 +1,15 @@
 // Replays a trace a batch of pieces at a time, with the containers shared among the cores.
 //
-// The results are those of taking the lines one by one. A container may run past another's damaged
-// line, but then whatever it decided after that line is dropped.
+// The results are those of taking the lines one by one. A batch is checked before it's replayed, so
+// no container that comes after a damaged line can use up the memory before that line is refused.
+import parallel
 import ./container { Summary }
 import ./damage { BadLine }
+import ./misfits
 import ./names { Names }
 import ./pieces { Piece }
 import ./policy { Policy, Seconds }
-import ./tracks { Decision, Stopped, Track }
+import ./tracks { Decision, Sound, Stopped, Track }
 
 pub type Replay {
   policy: Policy,
@@ -32,29 +34,18 @@ pub fn Replay.new(policy: Policy, lists_decisions: Bool) -> Replay {
 // then of the containers' starts.
 pub fn Replay.add<E>(edit self, take pieces: List<Piece>, decided: fn(Str, Decision) fails E) {
   lines_before = @line_count
-  var damage = @admit(edit pieces)
-
+  unreadable = @admit(edit pieces)
   @tracks.grow_to(@names.size(), Track.new(@policy, @lists_decisions))
-  (names, end) = (@names, @now)
-  @tracks.parallel_each(
-    (number, edit track) => track.replay(names.at(number), number, pieces, lines_before, end)
-  )
 
-  // Tracks that have paused go on one at a time, as long as there's no damage before them.
-  loop {
-    for track in @tracks {
-      if track.damage is some(bad) and bad.number < (damage?.number else @line_count + 1) {
-        damage = bad
-      }
-    }
+  // The pieces now end before any damage that `admit` found, so a misfit comes first.
+  damage = @first_misfit(pieces, lines_before) else unreadable
+  if damage is some(bad) { @now = bad.time }
 
-    limit = damage?.number else @line_count + 1
-    number = @tracks.find_min_by(track => track.paused_at else limit) else break
-    if (@tracks[number].paused_at else limit) >= limit { break }
-    @tracks[number].replay(names.at(number), number, pieces, lines_before, end)
-  }
+  end_line = damage?.number else @line_count + 1
+  (names, sound) = (@names, Sound { batch: pieces, lines_before, end_line, end: @now })
+  @tracks.parallel_each((number, edit track) => track.replay(names.at(number), number, sound))
 
-  @list_decisions(damage?.time else end, decided)
+  @list_decisions(decided)
   if damage is some(bad) { fail bad }
   @drop_stopped()
 }
@@ -86,13 +77,19 @@ fn Replay.admit(edit self, edit pieces: List<Piece>) -> BadLine? {
   none
 }
 
-fn Replay.list_decisions<E>(edit self, until: Seconds, decided: fn(Str, Decision) fails E) {
+fn Replay.first_misfit(self, pieces: [Piece], lines_before: Size) -> BadLine? {
+  found = parallel.filled_by(@tracks.size, number => {
+    misfits.first(@names.at(number), number, @tracks[number].total(), pieces, lines_before)
+  })
+
+  found.filter_map(bad => bad).min_by(bad => bad.number)
+}
+
+fn Replay.list_decisions<E>(edit self, decided: fn(Str, Decision) fails E) {
   var due = List<(Seconds, Size, Size, Decision)>()
   for number, edit track in @tracks {
     for each in track.decisions {
-      if each.decision.time <= until {
-        due.push((each.decision.time, each.order, number, each.decision))
-      }
+      due.push((each.decision.time, each.order, number, each.decision))
     }
 
     track.decisions.clear()

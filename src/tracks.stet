@@ -5,8 +5,7 @@
 // scan only ever sees uses from before its own time.
 import ./ages { Threshold, max_age }
 import ./container { Container, Summary }
-import ./damage { BadLine, Problem }
-import ./pages { PageCount, Range }
+import ./pages { PageCount }
 import ./pieces { Line, Piece }
 import ./policy { Policy, Seconds }
 import ./sieve { Sieve, Touch, uses_just_named }
@@ -20,18 +19,10 @@ type Running { order: Size, container: Container, next_scan: Int, last_event: Se
   claim @container.latest_use < @next_scan
 
 // Packed touches from one period, which wait so that they can be applied together.
-type Waiting {
-  touches: List<Touch> = [],
-  line_numbers: List<Size> = [],
-  sieve: Sieve = Sieve.new(),
-}
+type Waiting { touches: List<Touch> = [], sieve: Sieve = Sieve.new() }
 
 pub data Decided { order: Size, decision: Decision }
 pub data Stopped { order: Size, summary: Summary }
-
-// A container with more pages than this may not fit in memory, which would end the program. So its
-// start waits until no line before it can turn out to be damaged.
-const many_pages = 1 << 32
 
 // The caller takes away what collects in the public fields.
 pub type Track {
@@ -40,8 +31,6 @@ pub type Track {
   running: Box<Running>? = none,
   pub decisions: List<Decided> = [],
   pub stopped: List<Stopped> = [],
-  pub readonly damage: BadLine? = none,
-  pub readonly paused_at: Size? = none,  // the number of the line with such a start
 }
   claim if @running is some(running) { running.next_scan % @policy.period == 0 }
 
@@ -56,44 +45,30 @@ pub fn Track.new(policy: Policy, lists_decisions: Bool) -> Track {
 
 pub fn Track.is_running(self) -> Bool { @running is not none }
 
-// Replays the name's lines in some pieces, and then the scans up to `end`. It stops at damage.
-// If it pauses, it's to be called again with the same arguments. `lines_before` is the number of
-// lines before the first piece.
-pub fn Track.replay(
-  edit self,
-  name: [u8],
-  name_number: Size,
-  batch: [Piece],
-  lines_before: Size,
-  end: Seconds,
-) {
-  pieces.prefetch(batch, name_number)
-  resumes_at = @paused_at.take() else 0
-  var before = lines_before, waiting = Waiting {}
-  {
-    for piece in batch {
-      for line in piece.lines_of(name_number) {
-        // A touch that waits can't be from after the scan that it will be applied before.
-        invariant @is_period_of(waiting)
+// The size of the container that's running, if there is one.
+pub fn Track.total(self) -> PageCount? { @running?.container.pages.total }
 
-        number = before + line.number
-        if number < resumes_at { continue }
-        if number > resumes_at and line.action is :start(total) and total > many_pages {
-          @advance_to(line.time, edit waiting)
-          @paused_at = number
-          return
-        }
+// The part of a batch that comes before any damage: the lines numbered below `end_line`, and the
+// scans up to `end`. `lines_before` is the number of lines before the first piece.
+pub data Sound { batch: [Piece], lines_before: Size, end_line: Int, end: Seconds }
 
-        @add_line(name, number, line, piece, edit waiting)
-      }
+// Replays the name's lines, and then the scans that are left.
+pub fn Track.replay(edit self, name: [u8], name_number: Size, sound: Sound) {
+  pieces.prefetch(sound.batch, name_number)
+  var before = sound.lines_before, waiting = Waiting {}
+  for piece in sound.batch {
+    for line in piece.lines_of(name_number) {
+      // A touch that waits can't be from after the scan that it will be applied before.
+      invariant @is_period_of(waiting)
 
-      before += piece.line_count
+      number = before + line.number
+      if number < sound.end_line { @add_line(name, number, line, piece, edit waiting) }
     }
 
-    @advance_to(end, edit waiting)
-  } catch bad {
-    @damage = bad
+    before += piece.line_count
   }
+
+  @advance_to(sound.end, edit waiting)
 }
 
 fn Track.add_line(
@@ -106,68 +81,44 @@ fn Track.add_line(
 ) {
   from piece
   proved require @is_period_of(waiting)
-  claim if succeeds { @is_period_of(waiting) }
+  claim @is_period_of(waiting)
 
   if line.action is not :packed_touch(_, _) or line.time >= (@running?.next_scan else 0) {
     @advance_to(line.time, edit waiting)
   }
 
-  {
-    if line.action is :start(total) { return @start(name, total, number, line.time) }
+  if line.action is :start(total) { return @start(name, total, number, line.time) }
 
-    edit running = @running else fail Problem.not_running(name.utf8_lossy())
-    running.last_event = line.time
-    match line.action {
-      :packed_touch(numbers, ranges) => {
-        waiting.touches.push(Touch { time: line.time, packed: piece.packed, numbers, ranges })
-        waiting.line_numbers.push(number)
-      }
-      :touch(from, to) => {
-        check_pages(piece.ranges[from..to], running.container.pages.total)
-        running.container.touch(line.time, piece.ranges[from..to])
-      }
-      :start(_) | :stop => @stop(line.time)
-    }
-  } catch problem {
-    fail BadLine { number, time: line.time, problem }
+  edit running = @running else panic("the container was checked to be running")
+  running.last_event = line.time
+  match line.action {
+    :packed_touch(numbers, ranges) =>
+      waiting.touches.push(Touch { time: line.time, packed: piece.packed, numbers, ranges })
+    :touch(from, to) => running.container.touch(line.time, piece.ranges[from..to])
+    :start(_) | :stop => @stop(line.time)
   }
 }
 
 fn Track.flush(edit self, edit waiting: Waiting) {
   proved require @is_period_of(waiting)
-  claim if succeeds { waiting.touches.is_empty() }
-  claim if succeeds and old @running is some(was) {
+  claim waiting.touches.is_empty()
+  claim if old @running is some(was) {
     @running is some(running)
       and uses_just_named(old waiting.touches, was.container.pages, running.container.pages)
   }
 
   edit running = @running else return
   running.container.touch_together(waiting.touches, edit waiting.sieve) catch _ {
-    for i, touch in waiting.touches {
-      ranges = touch.packed.unpack(touch.numbers, touch.ranges)
-      check_pages(ranges, running.container.pages.total) catch problem {
-        fail BadLine { number: waiting.line_numbers[i], time: touch.time, problem }
-      }
-    }
-
-    panic("one of the touches names a page that isn't there")
+    panic("the touches' pages were checked")
   }
 
   waiting.touches.clear()
-  waiting.line_numbers.clear()
-}
-
-fn check_pages(ranges: [Range], total: PageCount) {
-  for range in ranges {
-    if range.last >= total { fail Problem.no_such_page(range.last, total) }
-  }
 }
 
 fn Track.start(edit self, name: [u8], total: PageCount, order: Size, now: Seconds) {
-  text = name.utf8() else fail Problem.bad_name
-  if text.chars.any(char => char.is_unsafe_to_print()) { fail Problem.bad_name }
-  if @is_running() { fail Problem.already_running(text) }
+  require not @is_running()
 
+  text = name.utf8() else panic("a container's name was checked")
   @running = Box.of(Running {
     order,
     container: Container.new(text, total, now, @policy),
@@ -192,8 +143,8 @@ fn first_scan_after(time: Seconds, policy: Policy) -> Int {
 // Applies the touches that are waiting, and then runs the scans up to `time`.
 fn Track.advance_to(edit self, time: Seconds, edit waiting: Waiting) {
   proved require @is_period_of(waiting)
-  claim if succeeds { waiting.touches.is_empty() }
-  claim if succeeds and @running is some(running) { time < running.next_scan }
+  claim waiting.touches.is_empty()
+  claim if @running is some(running) { time < running.next_scan }
 
   // No scan runs while a use from before it is still waiting.
   claim before Running.scan(_, _) { Track.flush returned _ }

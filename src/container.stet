@@ -56,7 +56,9 @@ pub data Summary {
 pub fn Container.new(name: Str, total: PageCount, now: Seconds, policy: Policy) -> Container {
   claim result.policy == policy and result.started == now and result.latest_use == now
   claim result.pages.total == total and result.pages.slow == 0 and result.window.history.is_empty()
-  claim result.saved_by(now) == 0
+  claim result.saved_by(now) == 0 and result.faults + result.period_faults == 0
+  claim result.threshold is none and every page in result.pages.each() { page == just_used() }
+  claim every age in 1..=max_age { result.pages.reuses[age] == 0 }
 
   Container {
     name,
@@ -120,13 +122,14 @@ spec fn lost_by(time: Seconds, touches: [Touch], count: Int, pages: Pages) -> In
 }
 
 // Between scans, each page that leaves slow memory is one fault, and nothing else is. No page goes
-// there, the period's histogram misses no use, and the window stays as it is.
+// there, the period's histogram misses no use, and the window and the threshold stay as they are.
 spec fn Container.follows_uses(self, before: Container) -> Bool {
   @period_faults - before.period_faults == before.pages.slow - @pages.slow
     and @pages.is_only_used(before.pages)
     and @pages.records_uses(before.pages)
     and @faults == before.faults
     and @window.history == before.window.history
+    and @threshold == before.threshold
 }
 
 pub spec fn latest_time(earlier: Seconds, touches: [Touch]) -> Seconds {
@@ -166,7 +169,7 @@ pub fn Container.scan(edit self, now: Seconds) -> Size {
   }
 
   // Exactly the pages that have reached the threshold move.
-  claim @pages.total == old @pages.total
+  claim @pages.total == old @pages.total and @pages.slow == old @pages.slow + result
   claim every i, page in @pages.each() { page == (old @pages).each()[i].after_scan(@threshold) }
   claim result == (old @pages).each().count(page => not page.is_slow and page.reaches(@threshold))
 

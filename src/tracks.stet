@@ -176,7 +176,13 @@ fn Running.scan(edit self, time: Seconds) -> Decision? {
       and decision.fast == @container.pages.each().count(page => not page.is_slow)
       and decision.slow == @container.pages.each().count(page => page.is_slow)
       and decision.fast + decision.slow == old @container.pages.total
+      and decision.moved == decision.slow - old @container.pages.slow
   }
+
+  // A scan is left out just if it moved nothing and kept the threshold.
+  claim (result is none)
+    == (@container.pages.slow == old @container.pages.slow
+      and @container.threshold == old @container.threshold)
 
   previous = @container.threshold
   moved = @container.scan(time)

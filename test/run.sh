@@ -31,6 +31,17 @@ expect_exit 0 "$PROGRAM" pipe --period 10s --window 20s --fault-limit 0
 wait
 cmp expected out
 
+# Linux's own files have a size of 0 and yet have contents. This one isn't a trace, nor is it empty.
+if [ -r /proc/version ]; then
+  expect_exit 1 "$PROGRAM" /proc/version --fault-limit 0
+  expect_text err 'line 1: a line must begin with a time'
+fi
+
+# A pipe that stalls in the middle of a line loses nothing.
+{ head -c 20 trace; sleep 1; tail -c +21 trace; } |
+  "$PROGRAM" --period 10s --window 20s --fault-limit 0 > out
+cmp expected out
+
 echo '41 touch web 0' >> trace
 expect_exit 1 "$PROGRAM" --fault-limit 0 < trace
 expect_text err "line 4: web isn't running"

@@ -51,6 +51,10 @@ pub fn Packed.unpack(self, numbers: Part, ranges: Part) -> List<Range> {
 
 // True if each of a line's numbers is less than `total`.
 pub inline fn Packed.are_below(self, numbers: Part, total: Size) -> Bool {
+  claim if total > 0 {
+    result == every at in Int(numbers.from)..Int(numbers.to) { @numbers[at] < total }
+  }
+
   var highest: u32 = 0
   for number in @numbers[numbers.from..numbers.to] { highest = max(highest, number) }
   highest < total

@@ -209,6 +209,16 @@ test "touches that are waiting aren't lost at a start that's refused" {
   expect in_batches(text, policy, seed: each(0..8)) == plainly(text, policy)
 }
 
+test "of two damaged lines in the same second, the first is refused" {
+  damaged = ["5 touch a 4 0", "5 touch b 0 4", "5 start a 1", "5 stop c", "5 touch b x", "4 stop a"]
+  (first, second) = (damaged[each(0..5)], damaged[each(0..6)])
+  text = "0 start a 4\n0 start b 4\n{first}\n{second}\n{padding}"
+  policy = Policy { period: 1, window: 1, fault_limit: 0 }
+  results = in_batches(text, policy, seed: each(0..8))
+  expect results.refusal is some(refusal) and refusal.starts_with("3: ")
+  expect results == plainly(text, policy)
+}
+
 test "one line that doesn't fit the others is refused, wherever it is" (seed: u32) {
   var rng = random.new(seed)
   (trace, policy) = (any_trace(edit rng), any_policy(edit rng))

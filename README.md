@@ -16,7 +16,7 @@ Faults: 262,152
 Containers that went over the limit of 100 in 30m: 1 of 3
 ```
 
-`threshold` is the last one chosen. `mean saved` is the memory in the slow tier, averaged over the container's life, and `share` is that as a part of its memory. `worst window` is the most faults that it suffered in any one window. That can be over the limit, as it is for batch, whose past gave no warning.
+`threshold` is the last one chosen. `mean saved` is the memory in the slow tier, averaged over the container's life, and `share` is that as a part of its memory. `worst window` is the most faults that it suffered in any one window that begins at a scan. That can be over the limit, as it is for batch, whose past gave no warning.
 
 | Option | Meaning |
 |-|-|
@@ -46,7 +46,7 @@ Each page has a one-byte age: the number of whole periods that it has sat idle, 
 - A scan works on a count of the pages of each age. A page's own age catches up when it's next used.
 - A period's touches are applied together, so a page that its ranges cover isn't visited again.
 
-`slow/day.sh` writes a day of one busy host: 200 containers and 149 million pages, in 1.7 million lines and 455 MB. On a four-core Xeon with AVX-512, replaying it takes 0.55 seconds and 33 MB. One container is replayed by one core, and accesses to random pages of a large one go at about 8 million a second. Each running container takes about 11 KB, however small it is.
+`slow/day.sh` writes a day of one busy host: 200 containers and 149 million pages, in 1.7 million lines and 455 MB. On a four-core Xeon with AVX-512, replaying it takes about 0.6 seconds and 33 MB. One container is replayed by one core, and accesses to random pages of a large one go at about 8 million a second. Each running container takes about 11 KB, however small it is, and at least 64 bytes for each period in its window.
 
 ## How it's checked
 src/rules.stet says what a use and a scan do to one page. The claims compare the real pages with that, however they're stored, and the lemmas are in src/proofs/.
@@ -55,13 +55,14 @@ Proved, for containers of any size:
 - **The threshold** is the lowest that would have met the limit over the container's latest periods, as many as make a window. After its first window, a container only goes without one if none would have. The window's histogram is the sum of those periods' own, and the period's has each idle page that's used, once, at its age.
 - **A scan moves exactly** the fast pages that have reached the threshold, and brings none back. With no threshold, or in a container's first window, every page stays in its tier. This is proved of each page as it is when it catches up, however many scans it has missed.
 - **The counts are those of the pages:** the slow ones, the fast ones and the idle ones of each age. So fast and slow add up to the total, which never changes.
+- **A scan counts as a decision** just if it moved pages or changed the threshold, and the decision has that scan's numbers. Collecting and printing the decisions is only tested.
 - **Between scans,** a page only changes by being used. Touches use just the pages that they name, even when they're applied together. A container's faults are just the pages that came back from slow memory, and each is put down to the first touch that names its page.
 - **A container's memory saved** grows by one page-second for each slow page each second, from the scan that moves it until that touch or the stop. **Its worst window** is the most faults in as many periods in a row as make a window.
 - **Decisions never use future accesses.** When a scan runs, every use that its container has been given is from an earlier time. That includes touches that wait to be applied together, and those are applied before the scan runs.
 - **Parsing never panics,** whatever the bytes. That covers all of the fast parser and the plain one, from a piece of text to its lines.
 
 Where those proofs stop:
-- Only the parsers and the choice of a threshold from a histogram are proved not to panic. The rest is proved of calls that return. Elsewhere, indexes and sums are checked at run time, as is that the slow count stays between 0 and the total, and that a container saves no more memory than it holds. Running out of memory ends the program with 102.
+- Only the parsers and the choice of a threshold from a histogram are proved not to panic. The rest is proved of calls that return. Elsewhere, indexes and sums are checked at run time, as is that the slow count stays between 0 and the total, and that a container saves no more memory than it holds. Running out of memory ends the program with 102, unless the system kills it first.
 - They begin with the times and pages that a container is given, and end with its decisions and its summary. What comes before and after is only tested.
 
 Only tested:

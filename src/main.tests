@@ -110,6 +110,29 @@ test "damage is refused before a later container can run out of memory" with sce
   })
 }
 
+const bad_size = "expected a number of pages, from 1 to 2^33"
+
+test "a container that's too large is refused, as one of no pages is" with scenarios {
+  with_tool(() => {
+    pages = each("8796093022208", "68719476736", "8589934593", "9".repeat(30), "0")
+    expect run_command("--fault-limit 100", input: "0 start web 1000\n60 start db {pages}\n")
+      == refusal(1, "line 2: {bad_size}")
+    expect run_command("--fault-limit 100", input: "0 start db {pages}\n3600 stop db\n")
+      == refusal(1, "line 1: {bad_size}")
+
+    after_damage = "0 start web 10\n5 touch web 10\n9 start db {pages}\n"
+    expect run_command("--fault-limit 100", input: after_damage)
+      == refusal(1, "line 2: there's no page 10: the container's last is 9")
+
+    after_decision = "0 start web 10\n50 touch web 0\n200 start db {pages}\n400 stop web\n"
+    options = "--fault-limit 0 --period 20s --window 40s --decisions"
+    expect run_command(options, input: after_decision) == CommandResult {
+      ..refusal(1, "line 3: {bad_size}"),
+      stdout: "{report.decisions_header}40\tweb\t20\t10\t0\t10\n",
+    }
+  })
+}
+
 test "a wrong command line" with scenarios {
   with_tool(() => {
     expect run_command("x {small_options}") == refusal(2, "\"x\": no such file or folder")

@@ -24,3 +24,21 @@ Faults: 0
 Containers that went over the limit of 1,000 in 30m: 0 of 1,025
 END
 grep -E '^(c0 |c1024 |[A-Z])' out | tr -s ' ' | diff expected -
+
+# A container can have 2^33 pages, however many the others have.
+printf '0 start db 8589934592\n10 touch db 8589934591\n7200 stop db\n' > trace
+"$PROGRAM" trace --fault-limit 100 > out
+
+cat > expected <<'END'
+container    memory  threshold  slow at end  mean saved  share  faults  worst window
+db         32.0 TiB         2m     32.0 TiB    24.0 TiB  75.0%       0             0
+
+Saved: 24.0 TiB of 32.0 TiB (75.0%), on average over 2h
+Faults: 0
+Containers that went over the limit of 100 in 30m: 0 of 1
+END
+diff expected out
+
+printf '0 start a 8589934592\n0 start b 8589934592\n3600 touch b 0-8589934591\n' > trace
+"$PROGRAM" trace --fault-limit 100 > out
+grep -qx 'Faults: 8,589,934,592' out

@@ -46,6 +46,19 @@ test "damage is refused before later containers can use up the memory between th
   )
 }
 
+test "a start of any size is refused at its line, or replayed in 64 MiB" {
+  pages = (i128(1) << each(0..70)) + each(-1, 0, 1)
+  text = "# x\n0 start a {pages}\n30 touch a 0-{pages - 1}\n"
+  refused_at = tasks.isolated(limits: tasks.Limits { memory: 64 << 20 }, () => {
+    var state = Replay.new(strict, lists_decisions: false)
+    state.add([Piece.parse(text, state.names)], (_, _) => {}) catch bad { return bad.number }
+    expect state.finish().containers[0].faults == pages
+    0
+  })
+
+  expect refused_at == if 1 <= pages <= 1 << 33 { 0 } else { 2 }
+}
+
 test "the largest times, with the longest silence between them" {
   end = 1 << 56
   [summary] = replay(["0 start a 1000", "{end - 10} touch a 0", "{end} stop a"]).containers

@@ -6,7 +6,6 @@
 - **What is the limit's unit?** A count of faults for each container in each window, and not a share of its working set.
 - **Do slow pages come back when the threshold rises, or when there's none?** No, since "nothing moves". Only a use brings a page back.
 - **Must each page have a byte of its own for its age?** Each page has a one-byte age, but neighbors that are equally old share that byte, and it's brought up to date when it's used and not at every scan. The answers are the same as with a byte for each page.
-- **Should a container's size have a limit?** There's none below 2^48 pages. A start takes about 4.5 MB for each billion pages at once, so a line with a few digits too many can use up the machine's memory, and gets no line number. A limit would refuse that line, and any real container above it.
 - **Is a last line with no newline whole?** It's taken to be. So a trace that's cut off in the middle of a number, or after any line, gets a report as if it had ended there. Requiring the newline would catch most cuts, and refuse some traces written by hand. Only an end marker would catch them all.
 - **Can the report's worst window begin at any second?** No, it begins at a scan, as the windows of decisions do. So two faults a second apart, on either side of a scan, are in different windows if a window is one period. A window that began anywhere could have up to twice the faults shown, and finding it would mean keeping the time of each fault.
 
@@ -18,6 +17,7 @@
 5. Each container's fast and slow pages always add up to its total.
 6. The report is honest: each use of a slow page is one fault, and memory counts as saved only while it's slow.
 7. A damaged trace is refused, with its line number, and never gets a report. Nothing past that line is replayed.
+8. A start of any size is either replayed or refused with its line number. No one line can use up the machine's memory by the size that it gives.
 
 ## Other rules
 - Scans happen at each multiple of the period on the trace's clock. An event at the very time of a scan comes after it.
@@ -29,5 +29,5 @@
 - Rows, and the decisions of one scan, are in the order in which the containers started.
 - The worst window is counted over whole periods, and the unfinished one at the end.
 - The `Saved:` line averages over the whole trace, so it needn't be the sum of the rows. Shares round down, and an average over no time is shown as `-`.
-- A name is any word of UTF-8 without control characters, line separators or marks that change the direction of text. Times go up to 2^56, and a container's pages up to 2^48 or as many as fit in memory.
+- A name is any word of UTF-8 without control characters, line separators or marks that change the direction of text. Times go up to 2^56.
 - `--decisions` prints as it goes, a batch of lines at a time, so a damaged trace leaves the earlier decisions in the output, and exits with 1.

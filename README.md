@@ -37,6 +37,8 @@ A line is a time in whole seconds, which never goes back, then an action and a c
 3600 stop web
 ```
 
+A container has from 1 to 2^33 pages (8,589,934,592, or 32 TiB), and a start of any other size is a damaged line. The limit is on each container alone. The largest takes about 40 MB to start, so many very large containers together can still use up the machine's memory.
+
 ## How it decides
 Each page has a one-byte age: the number of whole periods that it has sat idle, up to 255. Each scan adds the ages of the pages that were used again to the container's histogram. A threshold would have caused one fault for each of those at or above it, so the histogram for the last window gives the lowest threshold that would have met the limit. Pages that are at least that old move to the slow tier, and stay there until they're used, which is a fault. Nothing moves if no threshold would have met the limit, or until the container has run for a whole window.
 
@@ -70,5 +72,6 @@ Only tested:
 - A scan happens at each multiple of the period. Skipping the end of a long silence changes nothing.
 - The report shows each container's summary, and its averages, shares and totals are right.
 - A damaged trace is refused at the right line, and nothing past it is replayed. A sound one isn't refused.
+- A start is refused unless it has from 1 to 2^33 pages, and any that's allowed is replayed in 64 MiB. That's tried at and beside each power of two.
 
 Those tests compare the program with plain versions that take one line at a time, on damaged traces too, and with a slow model that works from the times of accesses. The model's traces have containers of up to 163,841 pages, and up to 100 pages and ranges to a line. Other tests replace a trace's future and expect the same decisions until then, on containers of millions of pages and on an hour of the busy day.

@@ -15,7 +15,7 @@ pub table Malformed | message: Str {
   time              | "a line must begin with a time, in whole seconds from 0 to 2^56"
   action            | "expected start, touch or stop after the time"
   name              | "expected a container's name"
-  page_count        | "expected a number of pages, from 1 to 2^48"
+  page_count        | "expected a number of pages, from 1 to 2^33"
   pages             | "expected pages, such as 7 or 10-19"
   backward_range    | "a range of pages ends before it begins"
   extra_word        | "there's more on the line than was expected"

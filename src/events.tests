@@ -23,7 +23,11 @@ expect read(each("", " \t", "# 0 start web 1", "  #x")) == "nothing"
 expect read(each("x", "-1 stop a", "1.5 stop a", "72057594037927937 stop a")) fails :time
 expect read(each("1", "1 halt a", "1 Touch a 1")) fails :action
 expect read("1 {each("start", "touch", "stop")}") fails :name
-expect read("1 start a {each("", "0", "-1", "4k", "281474976710657")}") fails :page_count
+
+expect read(
+  "1 start a {each("", "0", "-1", "4k", "8589934593", "281474976710657")}"
+) fails :page_count
+
 expect read("1 touch a {each("", "x", "1x", "-1", "1-", "1-2-3", "1 2,3", "1 # why")}") fails :pages
 
 expect read(

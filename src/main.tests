@@ -89,7 +89,7 @@ test "a damaged trace gets a line number and no report" with scenarios {
     expect run_command(small_options, input: "\n0 start a 2\n1 touch a 1-0\n#{" ".repeat(80)}")
       == refusal(1, "line 3: a range of pages ends before it begins")
     expect run_command(small_options, input: "0 start a 2\r")
-      == refusal(1, "line 1: expected a number of pages, from 1 to 2^48")
+      == refusal(1, "line 1: expected a number of pages, from 1 to 2^33")
   })
 }
 
@@ -103,9 +103,10 @@ test "the decisions before a damaged line are still listed" with scenarios {
   })
 }
 
-test "damage is refused before a later container can run out of memory" with scenarios {
+test "damage is refused ahead of a later container, however large that is" with scenarios {
   with_tool(() => {
-    expect run_command(small_options, input: "0 start a 1\n0 stop b\n0 start c {1 << 48}\n")
+    pages = each(1 << 33, 1 << 48)
+    expect run_command(small_options, input: "0 start a 1\n0 stop b\n0 start c {pages}\n")
       == refusal(1, "line 2: b isn't running")
   })
 }

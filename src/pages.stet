@@ -10,8 +10,8 @@ import ./idle { Saved, Scans }
 import ./rules { Page, count_due, count_idle, count_slow, just_used, records_reuses }
 import ./runs { Offset, Runs, zone_size }
 
-// This is as many items as a List can hold, and far more than will fit in memory.
-pub const max_pages = 1 << 48
+// This is 32 TiB. Starting a container takes memory in proportion to its size, up to about 40 MB.
+pub const max_pages = 1 << 33
 
 pub type PageCount = Int where 1 <= it <= max_pages
 

@@ -1,5 +1,5 @@
 // These tests run the real main on a simulated machine.
-import server/scenarios { CommandResult, run_command, start_command }
+import server/scenarios { CommandResult, run_command, start_command, write_file }
 
 // Worked by hand, with scans every 10s, a window of 20s and no faults allowed:
 // - web: pages 2 and 3 move at 20. Page 2 faults at 25, so the threshold is 20s at 30 and 40. That
@@ -131,6 +131,31 @@ test "a container that's too large is refused, as one of no pages is" with scena
       ..refusal(1, "line 3: {bad_size}"),
       stdout: "{report.decisions_header}40\tweb\t20\t10\t0\t10\n",
     }
+  })
+}
+
+test "a missing file or a folder gets no header" with scenarios {
+  with_tool(() => {
+    write_file("traces/day.trace", "0 start web 10\n")
+    expect run_command("nosuch.trace --fault-limit 100 --decisions")
+      == refusal(2, "\"nosuch.trace\": no such file or folder")
+    expect run_command("traces --fault-limit 100 --decisions")
+      == refusal(2, "\"traces\": it's a folder")
+  })
+}
+
+test "a trace that's empty, or damaged from its first line, gets the header" with scenarios {
+  with_tool(() => {
+    (text, outcome) = each(
+      ("", CommandResult {}),
+      ("0 stop a\n", refusal(1, "line 1: a isn't running")),
+      ("0 start a 0\n", refusal(1, "line 1: {bad_size}")),
+    )
+
+    write_file("other", text)
+    expected = CommandResult { ..outcome, stdout: report.decisions_header }
+    expect run_command("other --fault-limit 100 --decisions") == expected
+    expect run_command("--fault-limit 100 --decisions", input: text) == expected
   })
 }
 

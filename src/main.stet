@@ -60,6 +60,9 @@ fn print(text: Str) {
 }
 
 fn run(options: Options) {
+  // Nothing is printed until the trace has been opened, and a read of it has worked.
+  claim before io.write_stdout(_) { io.Reader.fill returned _ or io.File.read_exact returned _ }
+
   if options.decisions { print(report.decisions_header) }
   outcome = replay_trace(options)
   if not options.decisions { print(report.text(outcome, options.policy())) }

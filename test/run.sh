@@ -49,5 +49,13 @@ expect_text err "line 4: web isn't running"
 expect_exit 2 "$PROGRAM" missing --fault-limit 0
 expect_text err 'no such file or folder'
 
+# Some of these open, and only fail when they're read.
+mkdir folder
+ln -s loop loop
+for source in missing trace/below loop folder '< folder' '<&-' '0> write-only'; do
+  expect_exit 2 sh -c '"$PROGRAM" --fault-limit 0 --decisions '"$source"
+  [ ! -s out ] || { echo "$source: expected no output, but got: $(cat out)"; exit 1; }
+done
+
 expect_exit 0 "$PROGRAM" --help
 expect_text out usage

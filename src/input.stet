@@ -19,13 +19,21 @@ fn without_mark(text: [u8]) -> [u8] { text.strip_prefix(byte_order_mark) else te
 // Each core reads its own pieces of a file, while anything else has to be read in order.
 pub type Input = file(TraceFile) | stream(Stream)
 
-// Opens a file, or standard input if there's none.
+// Opens a file, or standard input if there's none. It waits for the first byte or the end, since a
+// folder opens like a file, and only fails when it's read.
 pub fn Input.open(path: Path?) -> Input {
-  file = open_if_file(path) else return :stream(Stream.new(io.reader_or_stdin(path), usual_sizes))
+  file = open_if_file(path) else return open_stream(io.reader_or_stdin(path))
 
   // A file that claims to be empty may be one whose contents are made as it's read.
-  if file.size() == 0 { return :stream(Stream.new(file.into_reader(), usual_sizes)) }
+  if file.size() == 0 { return open_stream(file.into_reader()) }
+
+  _ = file.read_exact(0, 1)
   :file(TraceFile.new(file, usual_sizes))
+}
+
+fn open_stream(take reader: io.Reader) -> Input {
+  _ = reader.fill(1)
+  :stream(Stream.new(reader, usual_sizes))
 }
 
 fn open_if_file(path: Path?) -> io.File? {

@@ -36,9 +36,9 @@ fn Options.policy(self) -> Policy {
 
 type LostOutput { reason: io.Error }
 
-fn replay_trace(options: Options) -> Outcome {
+fn replay_trace(take trace: Input, options: Options) -> Outcome {
   policy = options.policy()
-  var trace = Input.open(options.trace?.path()), state = Replay.new(policy, options.decisions)
+  var state = Replay.new(policy, options.decisions)
   while trace.next(state.names) is some(pieces) {
     var lines = ""
     state.add(pieces, (name, decision) => {
@@ -63,8 +63,9 @@ fn run(options: Options) {
   // Nothing is printed until the trace has been opened, and a read of it has worked.
   claim before io.write_stdout(_) { io.Reader.fill returned _ or io.File.read_exact returned _ }
 
+  trace = Input.open(options.trace?.path())
   if options.decisions { print(report.decisions_header) }
-  outcome = replay_trace(options)
+  outcome = replay_trace(trace, options)
   if not options.decisions { print(report.text(outcome, options.policy())) }
 }
 

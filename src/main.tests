@@ -67,6 +67,15 @@ test "output that can't be written isn't a success" with scenarios {
   })
 }
 
+test "help that can't be written isn't a success either" with scenarios {
+  with_tool(() => {
+    process = start_command(each("--help", "-h"))
+    process.close_output()
+    expect process.wait_for_exit(1m) == 3
+    expect process.stderr() == "coldtune: output was lost: \"standard output\": it's closed\n"
+  })
+}
+
 test "a trace with no containers, or with no time" with scenarios {
   with_tool(() => {
     expect run_command(small_options) == CommandResult { stdout: "The trace has no containers.\n" }

@@ -59,3 +59,13 @@ done
 
 expect_exit 0 "$PROGRAM" --help
 expect_text out usage
+
+# Whatever was being printed, lost output exits with 3. That outranks this trace's damage.
+: > empty
+for arguments in --help 'empty --fault-limit 0' 'trace --fault-limit 0 --decisions'; do
+  for output in '> /dev/full' '>&-'; do
+    if [ "$output" = '> /dev/full' ] && [ ! -c /dev/full ]; then continue; fi
+    expect_exit 3 sh -c '"$PROGRAM" '"$arguments $output"
+    expect_text err 'coldtune: output was lost: "standard output": '
+  done
+done

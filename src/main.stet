@@ -70,6 +70,14 @@ fn run(options: Options) {
 }
 
 fn main() -> u8 {
+  // Lost output ends the program with 3, whatever it was.
+  claim if io.write_stdout failed _ { result == 3 }
+
+  // There's no other way to print. These two of cli's would only print the help.
+  claim never uses Stdout except [io.write_stdout, cli.read, cli.report]
+  claim before cli.read<Options>(prints_help: prints_help) { not prints_help }
+  claim before cli.report(error) { error.reason is not :help }
+
   options = cli.read<Options>("coldtune") catch e { return cli.report(e) }
   run(options) catch e {
     return match e {

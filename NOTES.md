@@ -19,6 +19,7 @@
 7. A damaged trace is refused, with its line number, and never gets a report. Nothing past that line is replayed.
 8. A start of any size is either replayed or refused with its line number. No one line can use up the machine's memory by the size that it gives.
 9. When the trace can't be opened, nothing is written to standard output.
+10. Whatever the program was printing, lost output ends it with 3.
 
 ## Other rules
 - Scans happen at each multiple of the period on the trace's clock. An event at the very time of a scan comes after it.
@@ -33,3 +34,4 @@
 - A name is any word of UTF-8 without control characters, line separators or marks that change the direction of text. Times go up to 2^56.
 - `--decisions` prints its header once the trace's first byte or its end has been read, so a pipe that's silent gets none until then. A trace that's empty, or damaged from its first line, gets it. One whose first read fails, as a folder's does, doesn't.
 - `--decisions` prints as it goes, a batch of lines at a time, so a damaged trace leaves the earlier decisions in the output, and exits with 1.
+- Output is what goes to standard output, and a closed pipe loses it too. A message that's lost on standard error doesn't change the exit code.

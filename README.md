@@ -63,6 +63,7 @@ Proved, for containers of any size:
 - **Decisions never use future accesses.** When a scan runs, every use that its container has been given is from an earlier time. That includes touches that wait to be applied together, and those are applied before the scan runs.
 - **Parsing never panics,** whatever the bytes. That covers all of the fast parser and the plain one, from a piece of text to its lines.
 - **A trace that can't be opened gets no output.** Neither the header of `--decisions` nor anything else of a replay is printed until a read of the trace has worked.
+- **Lost output exits with 3.** The help, the report and the decisions are all printed in one way, and if a write fails, that's the code that the program returns.
 
 Where those proofs stop:
 - Only the parsers and the choice of a threshold from a histogram are proved not to panic. The rest is proved of calls that return. Elsewhere, indexes and sums are checked at run time, as is that the slow count stays between 0 and the total, and that a container saves no more memory than it holds. Running out of memory ends the program with 102, unless the system kills it first.

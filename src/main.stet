@@ -36,6 +36,8 @@ fn Options.policy(self) -> Policy {
 
 type LostOutput { reason: io.Error }
 
+fn LostOutput.report(self) -> u8 { io.report(3, "coldtune: output was lost: {@reason}") }
+
 fn replay_trace(take trace: Input, options: Options) -> Outcome {
   policy = options.policy()
   var state = Replay.new(policy, options.decisions)
@@ -78,13 +80,18 @@ fn main() -> u8 {
   claim before cli.read<Options>(prints_help: prints_help) { not prints_help }
   claim before cli.report(error) { error.reason is not :help }
 
-  options = cli.read<Options>("coldtune") catch e { return cli.report(e) }
+  options = cli.read<Options>("coldtune", prints_help: false) catch e {
+    if e.reason is not :help { return cli.report(e) }
+    print(e.help.map(line => "{line}\n").join("")) catch lost { return lost.report() }
+    return 0
+  }
+
   run(options) catch e {
     return match e {
       BadLine(bad) =>
         io.report(1, "coldtune: line {bad.number}: {system.unquoted_line(bad.problem.message())}")
       io.Error(reason) => io.report(2, "coldtune: {reason}")
-      LostOutput(lost) => io.report(3, "coldtune: output was lost: {lost.reason}")
+      LostOutput(lost) => lost.report()
     }
   }
 

@@ -67,6 +67,15 @@ test "output that can't be written isn't a success" with scenarios {
   })
 }
 
+test "the help" with scenarios {
+  with_tool(() => {
+    result = run_command(each("--help", "-h"))
+    expect result.exit_code == 0 and result.stderr == ""
+    expect result.stdout.starts_with("usage: coldtune [options] [TRACE]\nReplays a trace")
+    expect result.stdout.ends_with(" in place of the report\n  -h, --help\n")
+  })
+}
+
 test "help that can't be written isn't a success either" with scenarios {
   with_tool(() => {
     process = start_command(each("--help", "-h"))

@@ -11,6 +11,9 @@
 8. A start of any size is either replayed or refused with its line number. No one line can use up the machine's memory by the size that it gives.
 9. When the trace can't be opened, nothing is written to standard output.
 10. Whatever the program was printing, lost output ends it with 3.
+11. With `--budget`, each row is just what a replay with that setting alone gives. Settings never affect each other.
+12. Every fault counts in exactly one slot, the one of its touch.
+13. The best setting meets the budget, and none that meets it saves more.
 
 ## Other rules
 - Scans happen at each multiple of the period on the trace's clock. An event at the very time of a scan comes after it.
@@ -33,3 +36,8 @@
 - `--decisions` prints its header once the trace's first byte or its end has been read, so a pipe that's silent gets none until then. A trace that's empty, or damaged from its first line, gets it. One whose first read fails, as a folder's does, doesn't.
 - `--decisions` prints as it goes, a batch of lines at a time, so a damaged trace leaves the earlier decisions in the output, and exits with 1.
 - Output is what goes to standard output, and a closed pipe loses it too. A message that's lost on standard error doesn't change the exit code.
+- A limit that's given alone isn't a list, so it may have leading zeros, even with `--budget`. In a list, a sign doesn't excuse them: `+05` is refused.
+- An item of a list is otherwise read as it would be alone, and it's a repeat if it has the same value as another, however they're written.
+- The default slot has to be a multiple of the period too, but only with `--budget`.
+- A container that stops at the very second a slot begins has that slot, and one that runs for no time has one slot.
+- `Best:` writes its limit without commas, so that it can be given as an option. The other numbers have them.

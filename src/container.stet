@@ -4,6 +4,7 @@ import ./pages { PageCount, Pages, Range }
 import ./policy { Policy, Seconds }
 import ./rules { just_used }
 import ./sieve { Sieve, Touch, faults_of, uses_just_named }
+import ./slots { Slots, Tally }
 import ./window { Ended, Window, total_faults, worst_faults }
 
 pub type Container {
@@ -16,6 +17,7 @@ pub type Container {
   period_faults: Size = 0,  // since the last scan
   faults: Size = 0,
   worst_window: Size = 0,
+  slots: Slots?,                // if there's a budget
   slow_page_seconds: i128 = 0,  // up to accounted_until
   accounted_until: Seconds,
   pub readonly latest_use: ProofOnly<Seconds>,  // of all those that it has been told of
@@ -50,7 +52,8 @@ pub data Summary {
   slow_pages: Size,       // at the end
   slow_page_seconds: i128,
   faults: Size,
-  worst_window: Size,  // the most faults in any one window
+  worst_window: Size,    // the most faults in any one window
+  slots: Tally? = none,  // if there's a budget
 } where 0 <= slow_page_seconds <= i128(pages) * lifetime
 
 pub fn Container.new(name: Str, total: PageCount, now: Seconds, policy: Policy) -> Container {
@@ -66,6 +69,7 @@ pub fn Container.new(name: Str, total: PageCount, now: Seconds, policy: Policy) 
     policy,
     started: now,
     window: Window.new(policy.periods_per_window()),
+    slots: policy.budget.map(budget => Slots.new(budget, now)),
     accounted_until: now,
     latest_use: proof_only(now),
   }
@@ -81,7 +85,10 @@ pub fn Container.touch(edit self, now: Seconds, ranges: [Range]) {
 
   @latest_use = proof_only(max(@latest_use, now))
   @account_until(now)
-  for range in ranges { @period_faults += @pages.touch(range) }
+  var faults: Size = 0
+  for range in ranges { faults += @pages.touch(range) }
+  @period_faults += faults
+  if edit @slots is some(slots) { slots.add(now, faults) }
 }
 
 // Applies touches that are all from the current period, in order of time.
@@ -108,6 +115,7 @@ pub fn Container.touch_together(edit self, touches: [Touch], edit sieve: Sieve) 
     invariant @slow_page_seconds == (old self).saved_by(end) - lost_by(end, touches, i, old @pages)
 
     @period_faults += faults
+    if edit @slots is some(slots) { slots.add(touches[i].time, faults) }
     @slow_page_seconds -= i128(faults) * (end - touches[i].time)
   }
 }
@@ -217,6 +225,7 @@ pub fn Container.stop(edit self, now: Seconds) -> Summary {
     slow_page_seconds: @slow_page_seconds,
     faults: @faults,
     worst_window: @worst_window,
+    slots: @slots.map(slots => slots.tally(now)),
   }
 }
 

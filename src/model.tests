@@ -2,16 +2,21 @@
 // histograms or bit masks. It remembers when each page was used, and steps a second at a time.
 import random
 import ./pieces { Piece }
-import ./policy { Policy }
+import ./policy { Budget, Policy }
 import ./replay { Replay }
 import ./runs { zone_size }
+import ./slots { Tally }
 
 // A touch has the first and last page of each of its ranges.
 type Action = start(pages: Int) | touch(List<(Int, Int)>) | stop
 type Event { time: Int, name: Text, action: Action }
 
 // What a replay produces, as lines that are easy to compare.
-type Results { decisions: List<(Int, Text)> = [], summaries: List<Text> = [] }
+type Results {
+  decisions: List<(Int, Text)> = [],
+  summaries: List<Text> = [],
+  slots: List<Tally> = [],
+}
 
 // `idle` is how long the page had been idle at the latest scan before this use.
 type Use { time: Int, idle: Int }
@@ -73,6 +78,18 @@ fn Model.summary(self, end: Int, policy: Policy) -> Text {
     + "{@is_slow.count(is_slow => is_slow)} {@slow_page_seconds} {@fault_times.size} {worst}"
 }
 
+// Visits each slot from the one in which it starts to the one in which it stops.
+fn Model.slots(self, end: Int, budget: Budget) -> Tally {
+  var faults = List<Int>(), from = @started - @started % budget.slot
+  while from <= (@stopped else end) {
+    faults.push(@fault_times.count(time => from <= time < from + budget.slot))
+    from += budget.slot
+  }
+
+  over = faults.count(count => count > budget.faults)
+  Tally { count: faults.size, over, worst: faults.max() else panic("it has a slot") }
+}
+
 fn modeled(events: [Event], policy: Policy) -> Results {
   var results = Results {}, models = List<Model>(), now = events.first()?.time else 0
   for event in events {
@@ -103,6 +120,10 @@ fn modeled(events: [Event], policy: Policy) -> Results {
   }
 
   results.summaries = models.map(model => model.summary(now, policy))
+  if policy.budget is some(budget) {
+    results.slots = models.map(model => model.slots(now, budget))
+  }
+
   results
 }
 
@@ -132,7 +153,9 @@ fn replayed(events: [Event], policy: Policy) -> Results {
     })
   }
 
-  results.summaries = state.finish().containers.map(each => {
+  containers = state.finish().containers
+  results.slots = containers.filter_map(each => each.slots)
+  results.summaries = containers.map(each => {
     "{each.name} {each.pages} {each.lifetime} {Int(each.threshold else -1)} "
       + "{each.slow_pages} {each.slow_page_seconds} {each.faults} {each.worst_window}"
   })
@@ -243,6 +266,16 @@ test "containers of several zones agree with the model, in cells of one block an
   results = replayed(events, policy)
   expect results == modeled(events, policy)
   expect results.decisions.size > 5
+}
+
+test "each fault is in the slot of its touch" (seed: u32, choices: Choices, slot: Few, most: Few) {
+  budget = Budget { faults: 3.pow(most - 1) - 1, slot: slot * choices.period, tolerance: 0 }
+  is_wide = each(false, true)
+  policy = Policy { ..if is_wide { choices.wide_policy() } else { choices.policy() }, budget }
+  events = if is_wide { wide_trace(seed, [100, 700], policy) } else { any_trace(seed, policy, 1) }
+  results = replayed(events, policy)
+  expect results == modeled(events, policy)
+  expect results.slots.size == results.summaries.size
 }
 
 // What happens from some moment on.

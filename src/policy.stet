@@ -3,10 +3,20 @@
 // A time in a trace, or the distance between two.
 pub type Seconds = Size
 
+pub type Percent = Int where 0 <= it <= 100
+
+// The real faults that the operator can bear.
+pub data Budget {
+  faults: Size,  // for each container in each slot
+  slot: Seconds,
+  tolerance: Percent,  // the share of all slots that may have more
+} where slot >= 1
+
 pub data Policy {
-  period: Seconds,    // from one scan to the next
-  window: Seconds,    // how far back a decision looks
-  fault_limit: Size,  // for each container in each window
+  period: Seconds,         // from one scan to the next
+  window: Seconds,         // how far back a decision looks
+  fault_limit: Size,       // for each container in each window
+  budget: Budget? = none,  // what its faults are measured against, which changes no decision
 } where 1 <= period <= window, window % period == 0
 
 pub fn Policy.periods_per_window(self) -> Size { @window / @period }

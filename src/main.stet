@@ -40,7 +40,7 @@ fn LostOutput.report(self) -> u8 { io.report(3, "coldtune: output was lost: {@re
 
 fn replay_trace(take trace: Input, options: Options) -> Outcome {
   policy = options.policy()
-  var state = Replay.new(policy, options.decisions)
+  var state = Replay.new([policy], options.decisions)
   while trace.next(state.names) is some(pieces) {
     var lines = ""
     state.add(pieces, (name, decision) => {
@@ -53,7 +53,7 @@ fn replay_trace(take trace: Input, options: Options) -> Outcome {
     print(lines)
   }
 
-  state.finish()
+  state.finish()[0]
 }
 
 fn print(text: Str) {
@@ -68,7 +68,7 @@ fn run(options: Options) {
   trace = Input.open(options.trace?.path())
   if options.decisions { print(report.decisions_header) }
   outcome = replay_trace(trace, options)
-  if not options.decisions { print(report.text(outcome, options.policy())) }
+  if not options.decisions { print(report.text(outcome)) }
 }
 
 fn main() -> u8 {

@@ -144,7 +144,7 @@ fn replayed(events: [Event], policy: Policy) -> Results {
     :stop => "{event.time} stop {event.name}\n"
   })
 
-  var results = Results {}, state = Replay.new(policy, lists_decisions: true)
+  var results = Results {}, state = Replay.new([policy], lists_decisions: true)
   for batch in lines.chunks(21) {
     pieces = batch.chunks(8).map(piece => Piece.parse(piece.join(""), state.names))
     state.add(pieces, (name, made) => {
@@ -153,7 +153,7 @@ fn replayed(events: [Event], policy: Policy) -> Results {
     })
   }
 
-  containers = state.finish().containers
+  containers = state.finish()[0].containers
   results.slots = containers.filter_map(each => each.slots)
   results.summaries = containers.map(each => {
     "{each.name} {each.pages} {each.lifetime} {Int(each.threshold else -1)} "

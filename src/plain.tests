@@ -6,8 +6,8 @@ import ./damage { Problem }
 import ./events { Malformed }
 import ./pages { Range }
 import ./pieces { Piece }
-import ./policy { Policy, Seconds }
-import ./replay { Replay }
+import ./policy { Budget, Policy, Seconds }
+import ./replay { Policies, Replay }
 
 // The decisions and the containers up to the end or the damage. A refused trace gets no report, but
 // its summaries show whether anything past the damage was replayed.
@@ -86,9 +86,13 @@ fn plainly(text: [u8], policy: Policy) -> Results {
   Results { decisions: plain.decisions, summaries, refusal }
 }
 
-// The seed chooses where the pieces and batches end.
 fn in_batches(text: [u8], policy: Policy, seed: Int) -> Results {
-  var rng = random.new(seed), results = Results {}, state = Replay.new(policy, true)
+  together(text, [policy], seed)[0]
+}
+
+// The seed chooses where the pieces and batches end. Only a single policy has its decisions listed.
+fn together(text: [u8], policies: Policies, seed: Int) -> List<Results> {
+  var rng = random.new(seed), results = Results {}, state = Replay.new(policies, policies.size == 1)
   lines_in_piece = 1 + rng.below(1 << rng.below(8))
   parts = text.split_inclusive('\n').chunks(lines_in_piece).map(lines => concat(lines))
   for batch in parts.chunks(1 + rng.below(4)) {
@@ -101,8 +105,7 @@ fn in_batches(text: [u8], policy: Policy, seed: Int) -> Results {
     }
   }
 
-  results.summaries = state.finish().containers
-  results
+  state.finish().map(outcome => Results { ..results, summaries: outcome.containers })
 }
 
 fn any_pages(edit rng: random.Rng, total: Size) -> Text {
@@ -156,6 +159,22 @@ test "a replay in batches agrees with the plain one" (seed: u32) {
   expected = plainly(text, policy)
   expect expected.refusal is none
   expect in_batches(text, policy, seed) == expected
+}
+
+test "each of several policies gets what it would alone, with a budget or without" (seed: u32) {
+  var rng = random.new(seed), text = any_trace(edit rng)
+  if rng.chance(0.3) { text[rng.below(text.size)] = '#' }
+  budget = Budget { faults: rng.below(100), slot: 1 + rng.below(30), tolerance: 0 }
+  policies = List.filled_by(2 + rng.below(4), _ => Policy { ..any_policy(edit rng), budget })
+  results = together(text, policies, seed)
+  expect results.size == policies.size
+  for i, policy in policies {
+    alone = plainly(text, policy)
+    expect results[i] == Results { ..alone, decisions: [] }
+
+    summaries = alone.summaries.map(summary => Summary { ..summary, slots: none })
+    expect plainly(text, Policy { ..policy, budget: none }) == Results { ..alone, summaries }
+  }
 }
 
 test "a damaged trace is refused at the same line, and nothing past it is replayed" (seed: u32) {

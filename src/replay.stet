@@ -2,6 +2,9 @@
 //
 // The results are those of taking the lines one by one. A batch is checked before it's replayed, so
 // no container that comes after a damaged line can use up the memory before that line is refused.
+//
+// It can replay under several policies at once. They share the parsed lines and the check for
+// damage, and nothing else: each has its own track for each name.
 import parallel
 import ./container { Summary }
 import ./damage { BadLine }
@@ -11,23 +14,31 @@ import ./pieces { Piece }
 import ./policy { Policy, Seconds }
 import ./tracks { Decision, Sound, Stopped, Track }
 
+pub type Policies = List<Policy> where it.size > 0
+
 pub type Replay {
-  policy: Policy,
+  policies: Policies,
   lists_decisions: Bool,
   first_time: Seconds? = none,
   now: Seconds = 0,
   line_count: Size = 0,
   pub readonly names: Names = Names.new(),  // of the running containers
-  tracks: List<Track> = [],                 // for each of those names
-  stopped: List<Stopped> = [],
+  tracks: List<Track> = [],                 // for each of those names, one for each policy in turn
+  stopped: List<List<Stopped>>,             // for each policy
 }
 
 // The containers are in the order in which they started.
-pub data Outcome { duration: Seconds, containers: List<Summary> }
+pub data Outcome { policy: Policy, duration: Seconds, containers: List<Summary> }
 
-pub fn Replay.new(policy: Policy, lists_decisions: Bool) -> Replay {
-  Replay { policy, lists_decisions }
+pub fn Replay.new(policies: Policies, lists_decisions: Bool) -> Replay {
+  // Decisions don't say whose they are, and are listed as if each name had one track.
+  require policies.size == 1 or not lists_decisions
+
+  Replay { policies, lists_decisions, stopped: List.filled(policies.size, []) }
 }
+
+// Where a name's track for the first policy is. Those for the others follow it.
+fn Replay.first_track(self, name_number: Size) -> Size { name_number * @policies.size }
 
 // Replays the next pieces, which must have been parsed with `names` as it is now. If it lists
 // decisions, it passes `decided` each that falls due and its container's name, in order of time and
@@ -35,7 +46,9 @@ pub fn Replay.new(policy: Policy, lists_decisions: Bool) -> Replay {
 pub fn Replay.add<E>(edit self, take pieces: List<Piece>, decided: fn(Str, Decision) fails E) {
   lines_before = @line_count
   unreadable = @admit(edit pieces)
-  @tracks.grow_to(@names.size(), Track.new(@policy, @lists_decisions))
+  while @tracks.size < @names.size() * @policies.size {
+    for policy in @policies { @tracks.push(Track.new(policy, @lists_decisions)) }
+  }
 
   // The pieces now end before any damage that `admit` found, so a misfit comes first.
   damage = @first_misfit(pieces, lines_before) else unreadable
@@ -43,7 +56,11 @@ pub fn Replay.add<E>(edit self, take pieces: List<Piece>, decided: fn(Str, Decis
 
   end_line = damage?.number else @line_count + 1
   (names, sound) = (@names, Sound { batch: pieces, lines_before, end_line, end: @now })
-  @tracks.parallel_each((number, edit track) => track.replay(names.at(number), number, sound))
+  tracks_per_name = @policies.size
+  @tracks.parallel_each((place, edit track) => {
+    number = place / tracks_per_name
+    track.replay(names.at(number), number, sound)
+  })
 
   @list_decisions(decided)
   if damage is some(bad) { fail bad }
@@ -78,8 +95,9 @@ fn Replay.admit(edit self, edit pieces: List<Piece>) -> BadLine? {
 }
 
 fn Replay.first_misfit(self, pieces: [Piece], lines_before: Size) -> BadLine? {
-  found = parallel.filled_by(@tracks.size, number => {
-    misfits.first(@names.at(number), number, @tracks[number].total(), pieces, lines_before)
+  found = parallel.filled_by(@names.size(), number => {
+    total = @tracks[@first_track(number)].total()
+    misfits.first(@names.at(number), number, total, pieces, lines_before)
   })
 
   found.filter_map(bad => bad).min_by(bad => bad.number)
@@ -102,23 +120,34 @@ fn Replay.list_decisions<E>(edit self, decided: fn(Str, Decision) fails E) {
 }
 
 fn Replay.drop_stopped(edit self) {
-  for number in reverse 0..@tracks.size {
-    if not @tracks[number].stopped.is_empty() { @stopped.append(@tracks[number].stopped.take()) }
-    if not @tracks[number].is_running() {
-      @tracks.swap_remove(number)
+  for number in reverse 0..@names.size() {
+    first = @first_track(number)
+    for i, edit stopped in @stopped {
+      edit track = @tracks[first + i]
+      if not track.stopped.is_empty() { stopped.append(track.stopped.take()) }
+    }
+
+    if not @tracks[first].is_running() {
+      // Going backward keeps the last name's tracks in order, as they take these places.
+      for i in reverse 0..@policies.size { @tracks.swap_remove(first + i) }
       @names.swap_remove(number)
     }
   }
 }
 
-// Stops the containers that are still running, at the time of the last event.
-pub fn Replay.finish(take self) -> Outcome {
+// Stops the containers that are still running, at the time of the last event. Returns an outcome
+// for each policy.
+pub fn Replay.finish(take self) -> List<Outcome> {
   for edit track in @tracks { track.stop(@now) }
   @drop_stopped()
 
-  @stopped.sort_by_int(stopped => stopped.order)
-  Outcome {
-    duration: @now - (@first_time else @now),
-    containers: @stopped.map(stopped => stopped.summary),
+  duration = @now - (@first_time else @now)
+  var outcomes = List<Outcome>()
+  for i, policy in @policies {
+    var stopped = @stopped[i].take()
+    stopped.sort_by_int(each => each.order)
+    outcomes.push(Outcome { policy, duration, containers: stopped.map(each => each.summary) })
   }
+
+  outcomes
 }

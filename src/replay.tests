@@ -8,12 +8,12 @@ fn replay(lines: [Str], policy: Policy = strict) -> Outcome {
 }
 
 fn replay_text(text: [u8], policy: Policy) -> Outcome {
-  var state = Replay.new(policy, lists_decisions: false)
+  var state = Replay.new([policy], lists_decisions: false)
   state.add([Piece.parse(text, state.names)], (_, _) => {}) catch bad { fail bad.problem }
-  state.finish()
+  state.finish()[0]
 }
 
-expect replay(["", "# nothing"]) == Outcome { duration: 0, containers: [] }
+expect replay(["", "# nothing"]) == Outcome { policy: strict, duration: 0, containers: [] }
 
 test "a scan comes before a use at the same time" {
   expect replay(["0 start a 2", "19 touch a 0", "21 stop a"]).containers[0].faults == 0
@@ -50,9 +50,9 @@ test "a start of any size is refused at its line, or replayed in 64 MiB" {
   pages = (i128(1) << each(0..70)) + each(-1, 0, 1)
   text = "# x\n0 start a {pages}\n30 touch a 0-{pages - 1}\n"
   refused_at = tasks.isolated(limits: tasks.Limits { memory: 64 << 20 }, () => {
-    var state = Replay.new(strict, lists_decisions: false)
+    var state = Replay.new([strict], lists_decisions: false)
     state.add([Piece.parse(text, state.names)], (_, _) => {}) catch bad { return bad.number }
-    expect state.finish().containers[0].faults == pages
+    expect state.finish()[0].containers[0].faults == pages
     0
   })
 

@@ -16,7 +16,7 @@ pub fn decision_line(name: Str, decision: Decision, policy: Policy) -> Text {
   "{time}\t{name}\t{seconds}\t{moved}\t{fast}\t{slow}\n"
 }
 
-pub fn text(outcome: Outcome, policy: Policy) -> Text {
+pub fn text(outcome: Outcome) -> Text {
   if outcome.containers.is_empty() { return "The trace has no containers.\n" }
 
   var rows: List<List<Text>> = [
@@ -26,9 +26,9 @@ pub fn text(outcome: Outcome, policy: Policy) -> Text {
     ],
   ]
 
-  for summary in outcome.containers { rows.push(row(summary, policy)) }
+  for summary in outcome.containers { rows.push(row(summary, outcome.policy)) }
   alignments = List.filled_by(rows[0].size, i => if i == 0 { unicode.Align.left } else { :right })
-  "{unicode.format_table(rows, alignments)}\n{totals(outcome, policy)}"
+  "{unicode.format_table(rows, alignments)}\n{totals(outcome)}"
 }
 
 fn row(summary: Summary, policy: Policy) -> List<Text> {
@@ -44,7 +44,8 @@ fn row(summary: Summary, policy: Policy) -> List<Text> {
   ]
 }
 
-fn totals(outcome: Outcome, policy: Policy) -> Text {
+fn totals(outcome: Outcome) -> Text {
+  policy = outcome.policy
   var saved: i128 = 0, held: i128 = 0, faults = 0, over_limit = 0
   for summary in outcome.containers {
     saved += summary.slow_page_seconds

@@ -37,7 +37,7 @@ test "each column and total has its own number" {
 
     """
 
-  expect text(Outcome { duration: 5000, containers: [web, job] }, ten_minutes) == expected
+  expect text(Outcome { policy: ten_minutes, duration: 5000, containers: [web, job] }) == expected
 }
 
 test "a decision to have no threshold" {

@@ -56,6 +56,8 @@ pub data Summary {
   slots: Tally? = none,  // if there's a budget
 } where 0 <= slow_page_seconds <= i128(pages) * lifetime
 
+pub fn Summary.page_seconds(self) -> i128 { i128(@pages) * @lifetime }
+
 pub fn Container.new(name: Str, total: PageCount, now: Seconds, policy: Policy) -> Container {
   claim result.policy == policy and result.started == now and result.latest_use == now
   claim result.pages.total == total and result.pages.slow == 0 and result.window.history.is_empty()

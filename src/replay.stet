@@ -30,6 +30,12 @@ pub type Replay {
 // The containers are in the order in which they started.
 pub data Outcome { policy: Policy, duration: Seconds, containers: List<Summary> }
 
+// The page-seconds that were slow, out of all those that were held.
+pub fn Outcome.saved(self) -> i128 { @containers.sum(summary => summary.slow_page_seconds) }
+pub fn Outcome.held(self) -> i128 { @containers.sum(summary => summary.page_seconds()) }
+
+pub fn Outcome.faults(self) -> Int { @containers.sum(summary => summary.faults) }
+
 pub fn Replay.new(policies: Policies, lists_decisions: Bool) -> Replay {
   // Decisions don't say whose they are, and are listed as if each name had one track.
   require policies.size == 1 or not lists_decisions

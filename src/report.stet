@@ -38,31 +38,23 @@ fn row(summary: Summary, policy: Policy) -> List<Text> {
     if summary.threshold is some(age) { time_span(age * policy.period) } else { "none" },
     memory(summary.slow_pages * page_bytes),
     mean_memory(summary.slow_page_seconds, summary.lifetime),
-    percent(summary.slow_page_seconds, page_seconds(summary)),
+    percent(summary.slow_page_seconds, summary.page_seconds()),
     summary.faults.with_commas(),
     summary.worst_window.with_commas(),
   ]
 }
 
 fn totals(outcome: Outcome) -> Text {
-  policy = outcome.policy
-  var saved: i128 = 0, held: i128 = 0, faults = 0, over_limit = 0
-  for summary in outcome.containers {
-    saved += summary.slow_page_seconds
-    held += page_seconds(summary)
-    faults += summary.faults
-    if summary.worst_window > policy.fault_limit { over_limit += 1 }
-  }
+  (policy, saved, held) = (outcome.policy, outcome.saved(), outcome.held())
+  over_limit = outcome.containers.count(summary => summary.worst_window > policy.fault_limit)
 
   """
     Saved: {mean_memory(saved, outcome.duration)} of {mean_memory(held, outcome.duration)} ({percent(saved, held)}), on average over {time_span(outcome.duration)}
-    Faults: {faults.with_commas()}
+    Faults: {outcome.faults().with_commas()}
     Containers that went over the limit of {policy.fault_limit.with_commas()} in {time_span(policy.window)}: {over_limit.with_commas()} of {outcome.containers.size.with_commas()}
 
     """
 }
-
-fn page_seconds(summary: Summary) -> i128 { i128(summary.pages) * summary.lifetime }
 
 fn memory(bytes: Int) -> Text { printf.format_size(bytes, :binary) }
 

@@ -6,7 +6,7 @@ import io
 import system
 import ./damage { BadLine }
 import ./input { Input }
-import ./policy { Policy, Seconds }
+import ./policy { Budget, Percent, Policy, Seconds }
 import ./replay { Outcome, Replay }
 import ./report
 
@@ -14,11 +14,23 @@ import ./report
 // they move to slow memory, and reports the memory saved against the faults suffered.
 data Options {
   trace: cli.FileOrDash?,  // the trace, or standard input if it's left out
-  fault_limit: Size,       // the most faults that a container should suffer in one window
-  period: Span = 2m,       // the time between scans
-  window: Span = 30m,      // how far back each decision looks
-  decisions: Bool,         // list the decisions as tab-separated lines, in place of the report
-} where window.seconds() % period.seconds() == 0, "--window must be a multiple of --period"
+  fault_limit: Size,  // the most faults that a container should suffer in one window
+  period: Span = 2m,  // the time between scans
+  window: Span = 30m,  // how far back each decision looks
+  budget: Size?,  // find the best setting, given the faults that a container can bear in one slot
+  slot: Span?,  // with --budget, the time over which faults are counted (30m by default)
+  tolerance: Percent?,  // with --budget, the percentage of slots that may be over (2 by default)
+  decisions: Bool,  // list the decisions as tab-separated lines, in place of the report
+}
+  where window.seconds() % period.seconds() == 0, "--window must be a multiple of --period",
+    budget is none or not decisions, "--budget can't be used with --decisions",
+    budget is not none or slot is none, "--slot needs --budget",
+    budget is not none or tolerance is none, "--tolerance needs --budget",
+    budget is none or (slot else default_slot).seconds() % period.seconds() == 0,
+    "--slot must be a multiple of --period"
+
+const default_slot = 30m
+const default_tolerance = 2
 
 Options is cli.Cli { trace as "TRACE" }
 
@@ -30,15 +42,24 @@ fn is_span(span: Duration) -> Bool {
     and Duration.from_seconds(span.seconds()) == span
 }
 
+fn Options.chosen_budget(self) -> Budget? {
+  Budget {
+    faults: try @budget,
+    slot: (@slot else default_slot).seconds(),
+    tolerance: @tolerance else default_tolerance,
+  }
+}
+
 fn Options.policy(self) -> Policy {
-  Policy { period: @period.seconds(), window: @window.seconds(), fault_limit: @fault_limit }
+  (period, window) = (@period.seconds(), @window.seconds())
+  Policy { period, window, fault_limit: @fault_limit, budget: @chosen_budget() }
 }
 
 type LostOutput { reason: io.Error }
 
 fn LostOutput.report(self) -> u8 { io.report(3, "coldtune: output was lost: {@reason}") }
 
-fn replay_trace(take trace: Input, options: Options) -> Outcome {
+fn replay_trace(take trace: Input, options: Options) -> List<Outcome> {
   policy = options.policy()
   var state = Replay.new([policy], options.decisions)
   while trace.next(state.names) is some(pieces) {
@@ -53,7 +74,7 @@ fn replay_trace(take trace: Input, options: Options) -> Outcome {
     print(lines)
   }
 
-  state.finish()[0]
+  state.finish()
 }
 
 fn print(text: Str) {
@@ -67,8 +88,12 @@ fn run(options: Options) {
 
   trace = Input.open(options.trace?.path())
   if options.decisions { print(report.decisions_header) }
-  outcome = replay_trace(trace, options)
-  if not options.decisions { print(report.text(outcome)) }
+  outcomes = replay_trace(trace, options)
+  if options.chosen_budget() is some(budget) {
+    print(report.comparison(outcomes, budget))
+  } else if not options.decisions {
+    print(report.text(outcomes[0]))
+  }
 }
 
 fn main() -> u8 {

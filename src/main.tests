@@ -61,7 +61,7 @@ test "the decisions" with scenarios {
 
 test "output that can't be written isn't a success" with scenarios {
   with_tool(() => {
-    process = start_command("trace {small_options} {each("", "--decisions")}")
+    process = start_command("trace {small_options} {each("", "--decisions", "--budget 1")}")
     process.close_output()
     expect process.wait_for_exit(1m) == 3
   })
@@ -192,5 +192,118 @@ test "a wrong command line" with scenarios {
       result = run_command("trace {arguments}")
       expect result.exit_code == 2 and result.stdout == "" and result.stderr.contains(message)
     }
+  })
+}
+
+// a has 5 slots, b has 4 and the second a has 2. Only a's from 300 is over: the faults at 199 and
+// 200 are in different slots, and 3 isn't more than the budget.
+const slotted_trace = """
+  50 start a 100
+  199 touch a 0-2
+  200 touch a 3-5
+  250 start b 10
+  390 touch a 6-7
+  399 touch a 8-9
+  400 stop a
+  400 start a 20
+  500 touch b 0
+
+  """
+
+test "a setting meets the budget if its slots that are over are within the tolerance"
+    with scenarios {
+  options = "--budget 3 --slot 100s --period 10s --window 20s --fault-limit 1000"
+  met = """
+    window  limit  mean saved  share  faults  worst slot  slots over  meets
+    20s     1,000   327.0 KiB  93.1%      11           4           1    yes
+
+    Budget: 3 in 1m40s
+    Slots: 11, of which 1 may be over
+    Best: --fault-limit 1000 --period 10s --window 20s
+
+    """
+
+  missed = """
+    window  limit  mean saved  share  faults  worst slot  slots over  meets
+    20s     1,000   327.0 KiB  93.1%      11           4           1     no
+
+    Budget: 3 in 1m40s
+    Slots: 11, of which 0 may be over
+    Best: none
+
+    """
+
+  with_tool(() => {
+    (tolerance, stdout) = each((10, met), (9, missed))
+    expect run_command("{options} --tolerance {tolerance}", input: slotted_trace)
+      == CommandResult { stdout }
+  })
+}
+
+test "the slots of the longest silence are counted, and not visited" with scenarios {
+  expected = """
+    window  limit  mean saved  share  faults  worst slot  slots over  meets
+    30m         0     1.0 MiB  99.9%      10          10           1    yes
+
+    Budget: 9 in 30m
+    Slots: 40,031,996,687,738, of which 800,639,933,754 may be over
+    Best: --fault-limit 0 --period 2m --window 30m
+
+    """
+
+  with_tool(() => {
+    input = "0 start a 256\n72057594037927936 touch a 0-9\n"
+    expect run_command("--budget 9 --fault-limit 0", input) == CommandResult { stdout: expected }
+  })
+}
+
+test "there can be more slots than fit in 64 bits" with scenarios {
+  with_tool(() => {
+    input = List.filled_by(300, i => "0 start c{i} 1\n").join("") + "{1 << 56} stop c0\n"
+    result = run_command("--budget 1000 --slot 1s --period 1s --window 1s --fault-limit 0", input)
+    expect result.stdout.contains("Budget: 1,000 in 1s\n")
+    expect result.stdout.contains(
+      "Slots: 21,617,278,211,378,381,100, of which 432,345,564,227,567,622 may be over\n"
+    )
+  })
+}
+
+test "a budget for a trace with no containers, or with no time" with scenarios {
+  no_time = """
+    window  limit  mean saved  share  faults  worst slot  slots over  meets
+    30m         0           -      -       0           0           0    yes
+
+    Budget: 0 in 30m
+    Slots: 1, of which 0 may be over
+    Best: --fault-limit 0 --period 2m --window 30m
+
+    """
+
+  with_tool(() => {
+    (input, stdout) = each(("", "The trace has no containers.\n"), ("7 start a 1", no_time))
+    expect run_command("--budget 0 --fault-limit 0", input) == CommandResult { stdout }
+  })
+}
+
+test "a wrong budget, slot or tolerance" with scenarios {
+  with_tool(() => {
+    for (arguments, message) in [
+      ("--budget -1", "--budget must be at least 0, and not too large"),
+      ("--budget 1 --decisions", "--budget can't be used with --decisions"),
+      ("--slot 30m", "--slot needs --budget"),
+      ("--tolerance 2", "--tolerance needs --budget"),
+      ("--budget 1 --slot 0s", "--slot: must be a whole number of seconds, and at least 1s"),
+      ("--budget 1 --slot 1m", "--slot must be a multiple of --period"),
+      ("--budget 1 --period 7m --window 14m", "--slot must be a multiple of --period"),
+      ("--budget 1 --tolerance -1", "--tolerance must be 0 to 100"),
+      ("--budget 1 --tolerance 101", "--tolerance must be 0 to 100"),
+      ("--budget 1 --tolerance 2.5", "--tolerance has to be an integer"),
+    ] {
+      expect run_command("trace --fault-limit 1 {arguments}")
+        == refusal(2, "{message} (see --help)")
+    }
+
+    // The default slot only has to suit the period if there's a budget.
+    expect run_command("trace --fault-limit 1 --period 7m --window 14m").exit_code == 0
   })
 }

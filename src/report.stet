@@ -1,12 +1,16 @@
-// What the command prints: the report of memory saved against faults suffered, or the decisions.
+// What the command prints: the report of memory saved against faults suffered, the comparison of
+// settings within a budget, or the decisions.
 import printf
 import unicode
 import ./container { Summary }
-import ./policy { Policy, Seconds }
+import ./policy { Budget, Policy, Seconds }
 import ./replay { Outcome }
+import ./scores { Score }
 import ./tracks { Decision }
 
 const page_bytes = 4096
+
+const no_containers = "The trace has no containers.\n"
 
 pub const decisions_header = "time\tcontainer\tthreshold\tmoved\tfast\tslow\n"
 
@@ -17,7 +21,7 @@ pub fn decision_line(name: Str, decision: Decision, policy: Policy) -> Text {
 }
 
 pub fn text(outcome: Outcome) -> Text {
-  if outcome.containers.is_empty() { return "The trace has no containers.\n" }
+  if outcome.containers.is_empty() { return no_containers }
 
   var rows: List<List<Text>> = [
     [
@@ -27,8 +31,7 @@ pub fn text(outcome: Outcome) -> Text {
   ]
 
   for summary in outcome.containers { rows.push(row(summary, outcome.policy)) }
-  alignments = List.filled_by(rows[0].size, i => if i == 0 { unicode.Align.left } else { :right })
-  "{unicode.format_table(rows, alignments)}\n{totals(outcome)}"
+  "{aligned(rows)}\n{totals(outcome)}"
 }
 
 fn row(summary: Summary, policy: Policy) -> List<Text> {
@@ -54,6 +57,51 @@ fn totals(outcome: Outcome) -> Text {
     Containers that went over the limit of {policy.fault_limit.with_commas()} in {time_span(policy.window)}: {over_limit.with_commas()} of {outcome.containers.size.with_commas()}
 
     """
+}
+
+// The outcomes are those of one trace, so they all have the same containers, time and slots.
+pub fn comparison(outcomes: [Outcome], budget: Budget) -> Text {
+  if outcomes[0].containers.is_empty() { return no_containers }
+
+  var rows: List<List<Text>> = [
+    ["window", "limit", "mean saved", "share", "faults", "worst slot", "slots over", "meets"],
+  ]
+
+  scored = outcomes.map(outcome => Score.of(outcome))
+  for score in scored { rows.push(score_row(score, outcomes[0].duration, budget)) }
+  best = scores.best(scored, budget.tolerance).map(at => as_options(scored[at].policy))
+
+  """
+    {aligned(rows)}
+    Budget: {budget.faults.with_commas()} in {time_span(budget.slot)}
+    Slots: {scored[0].slots.text().with_commas()}, of which {scored[0].allowance(budget.tolerance).text().with_commas()} may be over
+    Best: {best else "none"}
+
+    """
+}
+
+fn score_row(score: Score, duration: Seconds, budget: Budget) -> List<Text> {
+  [
+    time_span(score.policy.window),
+    score.policy.fault_limit.with_commas(),
+    mean_memory(score.saved, duration),
+    percent(score.saved, score.held),
+    score.faults.with_commas(),
+    score.worst_slot.with_commas(),
+    score.slots_over.with_commas(),
+    if score.meets(budget.tolerance) { "yes" } else { "no" },
+  ]
+}
+
+// The limit has no commas, which would make it a list.
+fn as_options(policy: Policy) -> Text {
+  Policy { period, window, fault_limit, .. } = policy
+  "--fault-limit {fault_limit} --period {time_span(period)} --window {time_span(window)}"
+}
+
+fn aligned(rows: [List<Text>]) -> Text {
+  alignments = List.filled_by(rows[0].size, i => if i == 0 { unicode.Align.left } else { :right })
+  unicode.format_table(rows, alignments)
 }
 
 fn memory(bytes: Int) -> Text { printf.format_size(bytes, :binary) }

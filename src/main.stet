@@ -1,29 +1,30 @@
 // coldtune [TRACE] --fault-limit N
+// coldtune [TRACE] --budget N --fault-limit N,... --window TIME,...
 //
 // Reads the command line, and prints the report. The only other module that uses a port is input.
 import cli
 import io
 import system
+import ./choices { Span }
 import ./damage { BadLine }
 import ./input { Input }
-import ./policy { Budget, Percent, Policy, Seconds }
-import ./replay { Outcome, Replay }
+import ./policy { Budget, Percent }
+import ./replay { Outcome, Policies, Replay }
 import ./report
 
 // Replays a trace of page accesses, learns how long each container's pages should sit idle before
 // they move to slow memory, and reports the memory saved against the faults suffered.
 data Options {
   trace: cli.FileOrDash?,  // the trace, or standard input if it's left out
-  fault_limit: Size,  // the most faults that a container should suffer in one window
+  fault_limit: Text,  // the most faults that a container should suffer in one window
   period: Span = 2m,  // the time between scans
-  window: Span = 30m,  // how far back each decision looks
-  budget: Size?,  // find the best setting, given the faults that a container can bear in one slot
+  window: Text = "30m",  // how far back each decision looks
+  budget: Size?,  // compare lists of limits and windows, as in 30m,1h, against N faults in a slot
   slot: Span?,  // with --budget, the time over which faults are counted (30m by default)
-  tolerance: Percent?,  // with --budget, the percentage of slots that may be over (2 by default)
+  tolerance: Percent?,  // with --budget, the percentage of slots that may be over, 2 by default
   decisions: Bool,  // list the decisions as tab-separated lines, in place of the report
 }
-  where window.seconds() % period.seconds() == 0, "--window must be a multiple of --period",
-    budget is none or not decisions, "--budget can't be used with --decisions",
+  where budget is none or not decisions, "--budget can't be used with --decisions",
     budget is not none or slot is none, "--slot needs --budget",
     budget is not none or tolerance is none, "--tolerance needs --budget",
     budget is none or (slot else default_slot).seconds() % period.seconds() == 0,
@@ -32,14 +33,8 @@ data Options {
 const default_slot = 30m
 const default_tolerance = 2
 
-Options is cli.Cli { trace as "TRACE" }
-
-type Span = Duration where is_span(it), "must be a whole number of seconds, and at least 1s"
-
-fn is_span(span: Duration) -> Bool {
-  span >= 1s
-    and Seconds.of(span.seconds()) is not none
-    and Duration.from_seconds(span.seconds()) == span
+Options is cli.Cli {
+  trace as "TRACE", fault_limit as "--fault-limit N", window as "--window TIME"
 }
 
 fn Options.chosen_budget(self) -> Budget? {
@@ -50,22 +45,23 @@ fn Options.chosen_budget(self) -> Budget? {
   }
 }
 
-fn Options.policy(self) -> Policy {
-  (period, window) = (@period.seconds(), @window.seconds())
-  Policy { period, window, fault_limit: @fault_limit, budget: @chosen_budget() }
+fn read_command_line() -> (Options, Policies) {
+  options = cli.read<Options>("coldtune", prints_help: false)
+  budget = options.chosen_budget()
+  policies = choices.policies(options.fault_limit, options.window, options.period, budget)
+  (options, policies)
 }
 
 type LostOutput { reason: io.Error }
 
 fn LostOutput.report(self) -> u8 { io.report(3, "coldtune: output was lost: {@reason}") }
 
-fn replay_trace(take trace: Input, options: Options) -> List<Outcome> {
-  policy = options.policy()
-  var state = Replay.new([policy], options.decisions)
+fn replay_trace(take trace: Input, policies: Policies, lists_decisions: Bool) -> List<Outcome> {
+  var state = Replay.new(policies, lists_decisions)
   while trace.next(state.names) is some(pieces) {
     var lines = ""
     state.add(pieces, (name, decision) => {
-      lines.add(report.decision_line(name, decision, policy))
+      lines.add(report.decision_line(name, decision, policies[0]))
     }) catch bad {
       print(lines)
       fail bad
@@ -82,13 +78,13 @@ fn print(text: Str) {
   io.write_stdout(text) catch reason { fail LostOutput { reason } }
 }
 
-fn run(options: Options) {
+fn run(options: Options, policies: Policies) {
   // Nothing is printed until the trace has been opened, and a read of it has worked.
   claim before io.write_stdout(_) { io.Reader.fill returned _ or io.File.read_exact returned _ }
 
   trace = Input.open(options.trace?.path())
   if options.decisions { print(report.decisions_header) }
-  outcomes = replay_trace(trace, options)
+  outcomes = replay_trace(trace, policies, options.decisions)
   if options.chosen_budget() is some(budget) {
     print(report.comparison(outcomes, budget))
   } else if not options.decisions {
@@ -105,13 +101,13 @@ fn main() -> u8 {
   claim before cli.read<Options>(prints_help: prints_help) { not prints_help }
   claim before cli.report(error) { error.reason is not :help }
 
-  options = cli.read<Options>("coldtune", prints_help: false) catch e {
+  (options, policies) = read_command_line() catch e {
     if e.reason is not :help { return cli.report(e) }
     print(e.help.map(line => "{line}\n").join("")) catch lost { return lost.report() }
     return 0
   }
 
-  run(options) catch e {
+  run(options, policies) catch e {
     return match e {
       BadLine(bad) =>
         io.report(1, "coldtune: line {bad.number}: {system.unquoted_line(bad.problem.message())}")

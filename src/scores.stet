@@ -11,9 +11,18 @@ pub data Score {
   slots: i128,  // A single container can have 2^56.
   slots_over: Int,
   worst_slot: Size,
-}
+} where slots >= 0
 
 pub fn Score.of(outcome: Outcome) -> Score {
+  claim result.policy == outcome.policy
+  claim result.saved == outcome.containers.sum(summary => summary.slow_page_seconds)
+  claim result.faults == outcome.containers.sum(summary => summary.faults)
+  claim result.slots == outcome.containers.sum(summary => summary.slots?.count else 0)
+  claim result.slots_over == outcome.containers.sum(summary => summary.slots?.over else 0)
+  claim every summary in outcome.containers { (summary.slots?.worst else 0) <= result.worst_slot }
+  claim result.worst_slot == 0
+    or any summary in outcome.containers { summary.slots?.worst == result.worst_slot }
+
   var slots: i128 = 0, slots_over = 0, worst_slot: Size = 0
   for summary in outcome.containers {
     tally = summary.slots else panic("the replay had a budget")
@@ -34,9 +43,22 @@ pub fn Score.of(outcome: Outcome) -> Score {
 }
 
 // How many slots may be over.
-pub fn Score.allowance(self, tolerance: Percent) -> i128 { @slots * tolerance / 100 }
+pub fn Score.allowance(self, tolerance: Percent) -> i128 {
+  claim 100 * result <= @slots * tolerance < 100 * (result + 1)
 
-pub fn Score.meets(self, tolerance: Percent) -> Bool { @slots_over <= @allowance(tolerance) }
+  @slots * tolerance / 100
+}
+
+pub fn Score.meets(self, tolerance: Percent) -> Bool {
+  claim result == @is_bearable(tolerance)
+
+  @slots_over <= @allowance(tolerance)
+}
+
+// The slots that are over make up no more than the tolerated share of them all, with no rounding.
+spec fn Score.is_bearable(self, tolerance: Percent) -> Bool {
+  100 * @slots_over <= tolerance * @slots
+}
 
 fn Score.beats(self, other: Score) -> Bool {
   @saved > other.saved or (@saved == other.saved and @faults < other.faults)
@@ -45,10 +67,30 @@ fn Score.beats(self, other: Score) -> Bool {
 // Returns the place of the score that saves most, among those that meet the budget. A tie goes to
 // fewer faults, and then to the earlier one.
 pub fn best(scores: [Score], tolerance: Percent) -> Size? {
+  claim (result is none) == every score in scores { not score.is_bearable(tolerance) }
+  claim if result is some(at) { is_best(scores, at, tolerance) }
+
   var found: Size? = none
   for i, score in scores {
+    invariant if found is some(at) {
+      is_best(scores[..i], at, tolerance)
+    } else {
+      every earlier in scores[..i] { not earlier.is_bearable(tolerance) }
+    }
+
     if score.meets(tolerance) and (found is not some(at) or score.beats(scores[at])) { found = i }
   }
 
   found
+}
+
+spec fn is_best(scores: [Score], at: Int, tolerance: Percent) -> Bool {
+  chosen = scores.get(at) else return false
+  chosen.is_bearable(tolerance) and every i, other in scores {
+    if other.is_bearable(tolerance) {
+      other.saved <= chosen.saved
+        and (other.saved < chosen.saved or other.faults >= chosen.faults)
+        and (other.saved < chosen.saved or other.faults > chosen.faults or i >= at)
+    }
+  }
 }

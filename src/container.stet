@@ -4,7 +4,7 @@ import ./pages { PageCount, Pages, Range }
 import ./policy { Policy, Seconds }
 import ./rules { just_used }
 import ./sieve { Sieve, Touch, faults_of, uses_just_named }
-import ./slots { Slots, Tally }
+import ./slots { Slots, Suffered, Tally }
 import ./window { Ended, Window, total_faults, worst_faults }
 
 pub type Container {
@@ -26,6 +26,14 @@ pub type Container {
   claim @faults == total_faults(@window.history)
   claim @worst_window == worst_faults(@window.history, @window.length)
   claim every method { @policy == old @policy and @started == old @started }
+
+  // The slots are those of its budget, from the one that it started in, and they miss no fault.
+  claim @slots?.budget == @policy.budget
+  claim if @slots is some(slots) {
+    slots.first == @started / slots.budget.slot and slots.total() == @faults + @period_faults
+  }
+
+  claim every method except [touch, touch_together] { identical(@slots, old @slots) }
 
   // A use can't get in without its time being noted in `latest_use`.
   claim every method except [touch, touch_together, scan] {
@@ -85,6 +93,8 @@ pub fn Container.touch(edit self, now: Seconds, ranges: [Range]) {
     page == if ranges.any(range => range.has(i)) { just_used() } else { (old @pages).each()[i] }
   }
 
+  claim @has_slotted(old self, [Suffered { time: now, faults: old @pages.slow - @pages.slow }])
+
   @latest_use = proof_only(max(@latest_use, now))
   @account_until(now)
   var faults: Size = 0
@@ -106,6 +116,11 @@ pub fn Container.touch_together(edit self, touches: [Touch], edit sieve: Sieve) 
     @saved_by(time) == (old self).saved_by(time) - lost_by(time, touches, touches.size, old @pages)
   }
 
+  // Its fault goes to the slots with that same time.
+  claim if succeeds {
+    @has_slotted(old self, suffered(touches, touches.size, old @pages))
+  }
+
   end = touches.last()?.time else return
   @latest_use = proof_only(latest_time(@latest_use, touches))
 
@@ -115,6 +130,7 @@ pub fn Container.touch_together(edit self, touches: [Touch], edit sieve: Sieve) 
   for i, faults in each_touch {
     // The faults of the touches so far have been taken back.
     invariant @slow_page_seconds == (old self).saved_by(end) - lost_by(end, touches, i, old @pages)
+    invariant @has_slotted(old self, suffered(touches, i, old @pages))
 
     @period_faults += faults
     if edit @slots is some(slots) { slots.add(touches[i].time, faults) }
@@ -129,6 +145,22 @@ spec fn lost_by(time: Seconds, touches: [Touch], count: Int, pages: Pages) -> In
   touch = touches.get(count - 1) else return 0
   lost_by(time, touches, count - 1, pages)
     + faults_of(touches, count - 1, pages) * (time - touch.time)
+}
+
+// The times and faults of the first `count` touches.
+spec fn suffered(touches: [Touch], count: Int, pages: Pages) -> List<Suffered> {
+  decreases max(count, 0)
+
+  touch = touches.get(count - 1) else return []
+  suffered(touches, count - 1, pages)
+    + [Suffered { time: touch.time, faults: faults_of(touches, count - 1, pages) }]
+}
+
+// True if the slots, where there are any, have been given just these touches since `before`.
+spec fn Container.has_slotted(self, before: Container, added: [Suffered]) -> Bool {
+  if before.slots is some(was) {
+    @slots is some(slots) and slots.history == was.history + added
+  }
 }
 
 // Between scans, each page that leaves slow memory is one fault, and nothing else is. No page goes
@@ -215,6 +247,11 @@ pub fn Container.stop(edit self, now: Seconds) -> Summary {
     == old @window.history + [Ended { reuses: old @pages.reuses, faults: old @period_faults }]
   claim result.worst_window == worst_faults(@window.history, @policy.window / @policy.period)
   claim result.worst_window <= result.faults
+  claim if @slots is some(slots) {
+    result.slots is some(tally)
+      and slots.is_tallied_by(tally, now)
+      and slots.total() == result.faults
+  }
 
   @account_until(now)
   @end_period()  // The faults since the last scan count too.

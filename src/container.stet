@@ -130,6 +130,8 @@ pub fn Container.touch_together(edit self, touches: [Touch], edit sieve: Sieve) 
   for i, faults in each_touch {
     // The faults of the touches so far have been taken back.
     invariant @slow_page_seconds == (old self).saved_by(end) - lost_by(end, touches, i, old @pages)
+
+    // They've gone to the slots too, each with its own touch's time.
     invariant @has_slotted(old self, suffered(touches, i, old @pages))
 
     @period_faults += faults

@@ -11,10 +11,7 @@ proof fn later_are_silent(history: [Suffered], budget: Budget, first: Int, lates
   claim every slot in latest + 1..=last { faults_in(history, budget, slot) == 0 }
   claim count_over(history, budget, first, last) == count_over(history, budget, first, latest)
 
-  if last > latest {
-    later_are_silent(history, budget, first, latest, last - 1)
-    prove faults_in(history, budget, last) == 0
-  }
+  if last > latest { later_are_silent(history, budget, first, latest, last - 1) }
 }
 
 proof fn one_slot_grows(
@@ -34,9 +31,6 @@ proof fn one_slot_grows(
     == count_over(history, budget, first, last)
       - Int(faults_in(history, budget, last) > budget.faults)
       + Int(faults_in(history, budget, last) + next.faults > budget.faults)
-
-  prove count_over(history + [next], budget, first, last - 1)
-    == count_over(history, budget, first, last - 1)
 }
 
 proof fn each_counts_once(history: [Suffered], budget: Budget, first: Int, last: Int) {

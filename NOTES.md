@@ -8,7 +8,7 @@
 5. Each container's fast and slow pages always add up to its total.
 6. The report is honest: each use of a slow page is one fault, and memory counts as saved only while it's slow.
 7. A damaged trace is refused, with its line number, and never gets a report. Nothing past that line is replayed.
-8. A start of any size is either replayed or refused with its line number. No one line can use up the machine's memory by the size that it gives.
+8. A start of any size is either replayed or refused with its line number. No one line can use up the machine's memory by the size that it gives. With `--budget`, a start takes its 40 MB at most for each setting.
 9. When the trace can't be opened, nothing is written to standard output.
 10. Whatever the program was printing, lost output ends it with 3.
 11. With `--budget`, each row is just what a replay with that setting alone gives. Settings never affect each other.

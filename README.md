@@ -24,8 +24,36 @@ Containers that went over the limit of 100 in 30m: 1 of 3
 | `--period 2m` | The time between scans, in whole seconds |
 | `--window 30m` | How far back each decision looks. A multiple of the period |
 | `--decisions` | In place of the report, print a tab-separated line for each scan that changed a threshold or moved pages. Times and thresholds are in seconds, and the rest in pages |
+| `--budget N` | In place of the report, compare settings against a budget of N real faults for each container in each slot. Not with `--decisions` |
+| `--slot 30m` | With `--budget`, the length of a slot. A multiple of the period |
+| `--tolerance 2` | With `--budget`, the percentage of all slots that may be over it, rounded down. A whole number from 0 to 100 |
 
 With no file, or with `-`, it reads standard input. It exits with 1 for a damaged trace, 2 for a wrong option or a file that can't be read, and 3 if output was lost.
+
+## Finding the best settings
+The fault limit is judged on the past, so real faults can run far over it. With `--budget`, you say how many you can bear. `--fault-limit` and `--window` then each take a list with commas, and every pairing is replayed, up to 32 of them. An item can't be repeated, and a listed limit can't have a leading zero, so write `1000` and not `1,000`.
+
+    tmp/coldtune examples/cluster.trace --budget 100 --tolerance 15 --fault-limit 0,100 --window 10m,30m,1h
+
+```text
+window  limit  mean saved  share   faults  worst slot  slots over  meets
+10m         0     3.5 GiB  62.6%  349,537     262,144           2     no
+10m       100     3.6 GiB  62.6%  349,537     262,144           2     no
+30m         0     2.0 GiB  34.5%  262,152     262,144           1    yes
+30m       100     2.0 GiB  34.5%  262,152     262,144           1    yes
+1h          0         0 B   0.0%        0           0           0    yes
+1h        100         0 B   0.0%        0           0           0    yes
+
+Budget: 100 in 30m
+Slots: 9, of which 1 may be over
+Best: --fault-limit 100 --period 2m --window 30m
+```
+
+A slot begins at each multiple of `--slot` on the trace's clock. Each container has its own, from the one in which it starts to the one in which it stops, and a slot is over if its container suffered more than the budget in it. `mean saved`, `share` and `faults` are the totals of that setting's report, and `worst slot` is the most faults in any one slot. `Best:` is the setting that saves most among those that meet the budget, compared exactly and not as shown. A tie goes to fewer faults, and then to the earlier row. If none meets it, that's `Best: none`, and the exit code is still 0.
+
+**The best is chosen in hindsight.** It's what would have done best on this trace, and is no promise for another day.
+
+**The cost** grows with the number of settings, up to that of the separate replays added together. The trace is read and parsed once, so it can come from a pipe, but each setting keeps its own copy of every container, and they're all in memory at once. On the busy day that's described below, 32 settings took 5.8 seconds and 600 MB, where their separate replays added up to 12 seconds and 1,150 MB. With 32 settings, the largest container takes 1.2 GB to start, each running one at least 350 KB, and each that has stopped about 6 KB.
 
 ## Traces
 A line is a time in whole seconds, which never goes back, then an action and a container's name. Pages are 4 KiB, and are numbered from 0 in each container. Blank lines and lines that begin with `#` are skipped.
@@ -60,19 +88,23 @@ Proved, for containers of any size:
 - **A scan counts as a decision** just if it moved pages or changed the threshold, and the decision has that scan's numbers. Collecting and printing the decisions is only tested.
 - **Between scans,** a page only changes by being used. Touches use just the pages that they name, even when they're applied together. A container's faults are just the pages that came back from slow memory, and each is put down to the first touch that names its page.
 - **A container's memory saved** grows by one page-second for each slow page each second, from the scan that moves it until that touch or the stop. **Its worst window** is the most faults in as many periods in a row as make a window.
+- **Every fault counts in exactly one slot,** the one that has its touch's time. A container's number of slots, how many were over and its worst are those of all the slots from its start to its stop, and a setting's are those of all its containers.
+- **The best setting meets the budget,** and none that meets it saves more. A tie goes to fewer faults and then to the earlier row, and there's no best only if none meets it. A setting meets it just if its slots that are over are within the tolerance.
 - **Decisions never use future accesses.** When a scan runs, every use that its container has been given is from an earlier time. That includes touches that wait to be applied together, and those are applied before the scan runs.
 - **Parsing never panics,** whatever the bytes. That covers all of the fast parser and the plain one, from a piece of text to its lines.
 - **A trace that can't be opened gets no output.** Neither the header of `--decisions` nor anything else of a replay is printed until a read of the trace has worked.
-- **Lost output exits with 3.** The help, the report and the decisions are all printed in one way, and if a write fails, that's the code that the program returns.
+- **Lost output exits with 3.** The help, the report, the comparison and the decisions are all printed in one way, and if a write fails, that's the code that the program returns.
 
 Where those proofs stop:
 - Only the parsers and the choice of a threshold from a histogram are proved not to panic. The rest is proved of calls that return. Elsewhere, indexes and sums are checked at run time, as is that the slow count stays between 0 and the total, and that a container saves no more memory than it holds. Running out of memory ends the program with 102, unless the system kills it first.
-- They begin with the times and pages that a container is given, and end with its decisions and its summary. What comes before and after is only tested.
+- They begin with the times and pages that a container is given, and end with its decisions and its summary. Those of the best setting begin with each setting's summaries, and end with the choice of a row. What comes before, between and after is only tested.
 
 Only tested:
 - The fast parser reads the same times and pages as the plain one, and each line reaches its container, in order, wherever the pieces and batches end.
 - A scan happens at each multiple of the period. Skipping the end of a long silence changes nothing.
 - The report shows each container's summary, and its averages, shares and totals are right.
+- Each setting's containers get just what a replay with that setting alone gives, with a budget or without. That's tried on generated traces, and with 32 settings on an hour of the busy day.
+- The lists are read and paired in order, wrong ones are refused, and the comparison shows each setting's numbers and names the one that was chosen.
 - A damaged trace is refused at the right line, and nothing past it is replayed. A sound one isn't refused.
 - A start is refused unless it has from 1 to 2^33 pages, and any that's allowed is replayed in 64 MiB. That's tried at and beside each power of two.
 

@@ -1,5 +1,8 @@
 # Notes
 
+## Open question
+- **Should `--only` overlook damage in other containers' lines?** Its ticket says that they're passed over, but rule 7 says that a damaged trace never gets a report, and the rule wins. So they aren't replayed, but they're still checked, and a damaged one is refused just as it is without `--only`, even if no container is chosen. Overlooking them would save some time, but their times set the clock, and a line whose name is damaged may be a chosen container's.
+
 ## Rules that must always hold
 1. The chosen threshold is the lowest that would have met the fault limit over the preceding window.
 2. If no threshold would have met the limit, nothing moves.
@@ -7,13 +10,15 @@
 4. Decisions never use future accesses.
 5. Each container's fast and slow pages always add up to its total.
 6. The report is honest: each use of a slow page is one fault, and memory counts as saved only while it's slow.
-7. A damaged trace is refused, with its line number, and never gets a report. Nothing past that line is replayed.
-8. A start of any size is either replayed or refused with its line number. No one line can use up the machine's memory by the size that it gives. With `--budget`, a start takes its 40 MB at most for each setting.
+7. A damaged trace is refused, with its line number, and never gets a report. Nothing past that line is replayed. That holds whoever's line it is, with `--only` too.
+8. A start of any size is either replayed, passed over by `--only`, or refused with its line number. No one line can use up the machine's memory by the size that it gives. With `--budget`, a start takes its 40 MB at most for each setting.
 9. When the trace can't be opened, nothing is written to standard output.
 10. Whatever the program was printing, lost output ends it with 3.
 11. With `--budget`, each row is just what a replay with that setting alone gives. Settings never affect each other.
 12. Every fault counts in exactly one slot, the one of its touch.
 13. The best setting meets the budget, and none that meets it saves more.
+14. With `--only`, a chosen container's numbers and decisions are just what they are without it.
+15. No other container counts in any total or slot, or takes memory for its pages.
 
 ## Other rules
 - Scans happen at each multiple of the period on the trace's clock. An event at the very time of a scan comes after it.
@@ -41,3 +46,4 @@
 - The default slot has to be a multiple of the period too, but only with `--budget`.
 - A container that stops at the very second a slot begins has that slot, and one that runs for no time has one slot.
 - `Best:` writes its limit without commas, so that it can be given as an option. The other numbers have them.
+- `--only` takes one text, which isn't trimmed or split at commas. One that no name could begin with, such as a space, just matches nothing.

@@ -6,28 +6,31 @@ import ./damage { BadLine, Problem }
 import ./pages { PageCount, Range }
 import ./pieces { Action, Piece }
 
-// Returns the first of a name's lines that doesn't fit. `running` is the size of the container that
-// has the name before them, and `lines_before` is the number of lines before the first piece.
-pub simd fn first(
+// The size of the container that has a name after its lines, or the first of them that doesn't fit.
+pub type Checked = fits(PageCount?) | misfit(BadLine)
+
+// `running` is the size of the container that has the name before its lines, and `lines_before` is
+// the number of lines before the first piece.
+pub simd fn check(
   name: [u8],
   name_number: Size,
   running: PageCount?,
   batch: [Piece],
   lines_before: Size,
-) -> BadLine? {
+) -> Checked {
   pieces.prefetch(batch, name_number)
   var total = running, before = lines_before
   for piece in batch {
     for line in piece.lines_of(name_number) {
       total = size_after(line.action, name, total, piece) catch problem {
-        return BadLine { number: before + line.number, time: line.time, problem }
+        return :misfit(BadLine { number: before + line.number, time: line.time, problem })
       }
     }
 
     before += piece.line_count
   }
 
-  none
+  :fits(total)
 }
 
 // Returns the size of the container that has the name after the action, if there is one.

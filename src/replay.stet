@@ -10,6 +10,7 @@ import ./container { Summary }
 import ./damage { BadLine }
 import ./misfits
 import ./names { Names }
+import ./pages { PageCount }
 import ./pieces { Piece }
 import ./policy { Policy, Seconds }
 import ./tracks { Decision, Sound, Stopped, Track }
@@ -23,7 +24,8 @@ pub type Replay {
   now: Seconds = 0,
   line_count: Size = 0,
   pub readonly names: Names = Names.new(),  // of the running containers
-  tracks: List<Track> = [],                 // for each of those names, one for each policy in turn
+  totals: List<PageCount?> = [],            // for each of those names, its container's size
+  tracks: List<Track> = [],                 // for each name, one for each policy in turn
   stopped: List<List<Stopped>>,             // for each policy
 }
 
@@ -52,12 +54,13 @@ fn Replay.first_track(self, name_number: Size) -> Size { name_number * @policies
 pub fn Replay.add<E>(edit self, take pieces: List<Piece>, decided: fn(Str, Decision) fails E) {
   lines_before = @line_count
   unreadable = @admit(edit pieces)
-  while @tracks.size < @names.size() * @policies.size {
+  while @totals.size < @names.size() {
+    @totals.push(none)
     for policy in @policies { @tracks.push(Track.new(policy, @lists_decisions)) }
   }
 
   // The pieces now end before any damage that `admit` found, so a misfit comes first.
-  damage = @first_misfit(pieces, lines_before) else unreadable
+  damage = @check(pieces, lines_before) else unreadable
   if damage is some(bad) { @now = bad.time }
 
   end_line = damage?.number else @line_count + 1
@@ -100,13 +103,21 @@ fn Replay.admit(edit self, edit pieces: List<Piece>) -> BadLine? {
   none
 }
 
-fn Replay.first_misfit(self, pieces: [Piece], lines_before: Size) -> BadLine? {
-  found = parallel.filled_by(@names.size(), number => {
-    total = @tracks[@first_track(number)].total()
-    misfits.first(@names.at(number), number, total, pieces, lines_before)
+// Brings `totals` up to date with the pieces, and returns their first line that doesn't fit.
+fn Replay.check(edit self, pieces: [Piece], lines_before: Size) -> BadLine? {
+  results = parallel.filled_by(@names.size(), number => {
+    misfits.check(@names.at(number), number, @totals[number], pieces, lines_before)
   })
 
-  found.filter_map(bad => bad).min_by(bad => bad.number)
+  var found = List<BadLine>()
+  for number, checked in results {
+    match checked {
+      :fits(total) => @totals[number] = total
+      :misfit(bad) => found.push(bad)
+    }
+  }
+
+  found.min_by(bad => bad.number)
 }
 
 fn Replay.list_decisions<E>(edit self, decided: fn(Str, Decision) fails E) {
@@ -133,9 +144,10 @@ fn Replay.drop_stopped(edit self) {
       if not track.stopped.is_empty() { stopped.append(track.stopped.take()) }
     }
 
-    if not @tracks[first].is_running() {
+    if @totals[number] is none {
       // Going backward keeps the last name's tracks in order, as they take these places.
       for i in reverse 0..@policies.size { @tracks.swap_remove(first + i) }
+      @totals.swap_remove(number)
       @names.swap_remove(number)
     }
   }
@@ -145,6 +157,7 @@ fn Replay.drop_stopped(edit self) {
 // for each policy.
 pub fn Replay.finish(take self) -> List<Outcome> {
   for edit track in @tracks { track.stop(@now) }
+  for edit total in @totals { total = none }
   @drop_stopped()
 
   duration = @now - (@first_time else @now)

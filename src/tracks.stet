@@ -43,10 +43,7 @@ pub fn Track.new(policy: Policy, lists_decisions: Bool) -> Track {
   Track { policy, lists_decisions }
 }
 
-pub fn Track.is_running(self) -> Bool { @running is not none }
-
-// The size of the container that's running, if there is one.
-pub fn Track.total(self) -> PageCount? { @running?.container.pages.total }
+fn Track.is_running(self) -> Bool { @running is not none }
 
 // The part of a batch that comes before any damage: the lines numbered below `end_line`, and the
 // scans up to `end`. `lines_before` is the number of lines before the first piece.

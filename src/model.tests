@@ -90,7 +90,7 @@ fn Model.slots(self, end: Int, budget: Budget) -> Tally {
   Tally { count: faults.size, over, worst: faults.max() else panic("it has a slot") }
 }
 
-fn modeled(events: [Event], policy: Policy) -> Results {
+fn modeled(events: [Event], policy: Policy, only: Str = "") -> Results {
   var results = Results {}, models = List<Model>(), now = events.first()?.time else 0
   for event in events {
     while now < event.time {
@@ -103,6 +103,9 @@ fn modeled(events: [Event], policy: Policy) -> Results {
         }
       }
     }
+
+    // Another container's line is passed over, though the clock has come this far.
+    if not event.name.starts_with(only) { continue }
 
     if event.action is :start(pages) {
       (last_used, is_slow) = (List.filled(pages, now), List.filled(pages, false))
@@ -137,14 +140,14 @@ fn written(ranges: [(Int, Int)]) -> Text {
     .join(" ")
 }
 
-fn replayed(events: [Event], policy: Policy) -> Results {
+fn replayed(events: [Event], policy: Policy, only: Str = "") -> Results {
   lines = events.map(event => match event.action {
     :start(pages) => "{event.time} start {event.name} {pages}\n"
     :touch(ranges) => "{event.time} touch {event.name} {written(ranges)}\n"
     :stop => "{event.time} stop {event.name}\n"
   })
 
-  var results = Results {}, state = Replay.new([policy], lists_decisions: true)
+  var results = Results {}, state = Replay.new([policy], lists_decisions: true, only)
   for batch in lines.chunks(21) {
     pieces = batch.chunks(8).map(piece => Piece.parse(piece.join(""), state.names))
     state.add(pieces, (name, made) => {
@@ -208,6 +211,13 @@ test "a busy trace agrees with the model" (seed: u32, choices: Choices) {
 test "a trace with long silences agrees with the model" (seed: u32, choices: Choices) {
   events = any_trace(seed, choices.policy(), long_gaps: 2)
   expect replayed(events, choices.policy()) == modeled(events, choices.policy())
+}
+
+test "one chosen name agrees with the model" (seed: u32, choices: Choices, slot: Few) {
+  budget = Budget { faults: 1, slot: slot * choices.period, tolerance: 0 }
+  policy = Policy { ..choices.policy(), budget }
+  (events, only) = (any_trace(seed, policy, long_gaps: 1), "c{seed % 3}")
+  expect replayed(events, policy, only) == modeled(events, policy, only)
 }
 
 test "decisions never use future accesses" (seed: u32, choices: Choices, cut: u8) {

@@ -91,8 +91,9 @@ fn in_batches(text: [u8], policy: Policy, seed: Int) -> Results {
 }
 
 // The seed chooses where the pieces and batches end. Only a single policy has its decisions listed.
-fn together(text: [u8], policies: Policies, seed: Int) -> List<Results> {
-  var rng = random.new(seed), results = Results {}, state = Replay.new(policies, policies.size == 1)
+fn together(text: [u8], policies: Policies, seed: Int, only: Str = "") -> List<Results> {
+  var rng = random.new(seed), results = Results {}
+  var state = Replay.new(policies, policies.size == 1, only)
   lines_in_piece = 1 + rng.below(1 << rng.below(8))
   parts = text.split_inclusive('\n').chunks(lines_in_piece).map(lines => concat(lines))
   for batch in parts.chunks(1 + rng.below(4)) {
@@ -192,6 +193,49 @@ test "a damaged trace is refused at the same line, and nothing past it is replay
   }
 
   expect in_batches(text, policy, seed) == plainly(text, policy)
+}
+
+// What's left once the other containers' decisions and summaries are struck out.
+fn Results.of_chosen(self, only: Str) -> Results {
+  Results {
+    ..self,
+    decisions: @decisions.filter(line => line.words().list()[1].starts_with(only)),
+    summaries: @summaries.filter(summary => summary.name.starts_with(only)),
+  }
+}
+
+test "the chosen containers get what they do among all, and any damage is refused" (seed: u32) {
+  var rng = random.new(seed), text = any_trace(edit rng)
+  if rng.chance(0.5) { text[rng.below(text.size)] = '#' }
+  only = ["a", "a-", "web-1", "web-12", "eb", "A"][rng.below(6)]
+  budget = Budget { faults: rng.below(100), slot: 1 + rng.below(30), tolerance: 0 }
+  policies = List.filled_by(1 + rng.below(3), _ => Policy { ..any_policy(edit rng), budget })
+  results = together(text, policies, seed, only)
+  for i, policy in policies {
+    expected = plainly(text, policy).of_chosen(only)
+    expect results[i]
+      == if policies.size == 1 { expected } else { Results { ..expected, decisions: [] } }
+  }
+}
+
+test "each kind of damage is refused in a container that isn't chosen" {
+  damaged = each(
+    "5 touch b 0 4",
+    "5 start b 1",
+    "5 touch c 0",
+    "5 stop c",
+    "5 start d 0",
+    "5 start d\u{1b} 1",
+    "5 touch b x",
+    "3 stop b",
+  )
+
+  text =
+    "0 start a 4\n0 start b 9\n1 start c 1\n2 stop b\n3 start b 4\n4 stop c\n{damaged}\n9 stop a\n"
+  policy = Policy { period: 1, window: 1, fault_limit: 0 }
+  results = together(text + padding, [policy], seed: each(0..8), only: "a")[0]
+  expect results.refusal is some(refusal) and refusal.starts_with("7: ")
+  expect results == plainly(text + padding, policy).of_chosen("a")
 }
 
 test "a container of more than 2^32 pages, with and without damage after it" {

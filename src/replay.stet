@@ -5,6 +5,9 @@
 //
 // It can replay under several policies at once. They share the parsed lines and the check for
 // damage, and nothing else: each has its own track for each name.
+//
+// It can also replay just some of the names. The others' lines still move the clock and are checked
+// for damage, but their tracks stay empty.
 import parallel
 import ./container { Summary }
 import ./damage { BadLine }
@@ -20,6 +23,7 @@ pub type Policies = List<Policy> where it.size > 0
 pub type Replay {
   policies: Policies,
   lists_decisions: Bool,
+  only: Text,  // what the names that are replayed begin with
   first_time: Seconds? = none,
   now: Seconds = 0,
   line_count: Size = 0,
@@ -38,11 +42,11 @@ pub fn Outcome.held(self) -> i128 { @containers.sum(summary => summary.page_seco
 
 pub fn Outcome.faults(self) -> Int { @containers.sum(summary => summary.faults) }
 
-pub fn Replay.new(policies: Policies, lists_decisions: Bool) -> Replay {
+pub fn Replay.new(policies: Policies, lists_decisions: Bool, only: Str = "") -> Replay {
   // Decisions don't say whose they are, and are listed as if each name had one track.
   require policies.size == 1 or not lists_decisions
 
-  Replay { policies, lists_decisions, stopped: List.filled(policies.size, []) }
+  Replay { policies, lists_decisions, only, stopped: List.filled(policies.size, []) }
 }
 
 // Where a name's track for the first policy is. Those for the others follow it.
@@ -65,10 +69,11 @@ pub fn Replay.add<E>(edit self, take pieces: List<Piece>, decided: fn(Str, Decis
 
   end_line = damage?.number else @line_count + 1
   (names, sound) = (@names, Sound { batch: pieces, lines_before, end_line, end: @now })
-  tracks_per_name = @policies.size
+  (tracks_per_name, only) = (@policies.size, @only)
   @tracks.parallel_each((place, edit track) => {
     number = place / tracks_per_name
-    track.replay(names.at(number), number, sound)
+    name = names.at(number)
+    if name.starts_with(only) { track.replay(name, number, sound) }
   })
 
   @list_decisions(decided)

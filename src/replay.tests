@@ -7,8 +7,8 @@ fn replay(lines: [Str], policy: Policy = strict) -> Outcome {
   replay_text(lines.map(line => "{line}\n").join(""), policy)
 }
 
-fn replay_text(text: [u8], policy: Policy) -> Outcome {
-  var state = Replay.new([policy], lists_decisions: false)
+fn replay_text(text: [u8], policy: Policy, only: Str = "") -> Outcome {
+  var state = Replay.new([policy], lists_decisions: false, only)
   state.add([Piece.parse(text, state.names)], (_, _) => {}) catch bad { fail bad.problem }
   state.finish()[0]
 }
@@ -66,4 +66,21 @@ test "the largest times, with the longest silence between them" {
 
   expect summary.slow_page_seconds == i128(1000) * (end - 20) - 10
   expect summary.faults == 1 and summary.threshold is none
+}
+
+test "the clock is the whole trace's, whichever containers are chosen" {
+  outcome = replay_text("5 start b 1\n20 start a 2\n90 stop b\n", strict, only: "a")
+  expect outcome.duration == 85
+  expect outcome.containers.map(each => "{each.name} {each.lifetime} {each.slow_pages}")
+    == ["a 70 2"]
+}
+
+// Any one of the others would take about 40 MB.
+test "containers that aren't chosen take no memory for their pages" {
+  others = List.filled_by(50, i => "0 start c{i} {1 << 33}\n0 touch c{i} 0-{1 << 32}\n").join("")
+  outcome = tasks.isolated(limits: tasks.Limits { memory: 8 << 20 }, () => {
+    replay_text("0 start a 2\n{others}30 stop c0\n", strict, only: "a")
+  })
+
+  expect outcome == replay(["0 start a 2", "30 stop a"])
 }

@@ -22,6 +22,7 @@ data Options {
   budget: Size?,  // compare lists of limits and windows, as in 30m,1h, against N faults in a slot
   slot: Span?,  // with --budget, the time over which faults are counted (30m by default)
   tolerance: Percent?,  // with --budget, the percentage of slots that may be over, 2 by default
+  only: Prefix?,  // replay just the containers whose names begin with TEXT
   decisions: Bool,  // list the decisions as tab-separated lines, in place of the report
 }
   where budget is none or not decisions, "--budget can't be used with --decisions",
@@ -30,11 +31,16 @@ data Options {
     budget is none or (slot else default_slot).seconds() % period.seconds() == 0,
     "--slot must be a multiple of --period"
 
+type Prefix = Text where not it.is_empty(), "can't be empty"
+
 const default_slot = 30m
 const default_tolerance = 2
 
 Options is cli.Cli {
-  trace as "TRACE", fault_limit as "--fault-limit N", window as "--window TIME"
+  trace as "TRACE",
+  fault_limit as "--fault-limit N",
+  window as "--window TIME",
+  only as "--only TEXT"
 }
 
 fn Options.chosen_budget(self) -> Budget? {
@@ -56,8 +62,8 @@ type LostOutput { reason: io.Error }
 
 fn LostOutput.report(self) -> u8 { io.report(3, "coldtune: output was lost: {@reason}") }
 
-fn replay_trace(take trace: Input, policies: Policies, lists_decisions: Bool) -> List<Outcome> {
-  var state = Replay.new(policies, lists_decisions)
+fn replay_trace(take trace: Input, policies: Policies, options: Options) -> List<Outcome> {
+  var state = Replay.new(policies, options.decisions, options.only else "")
   while trace.next(state.names) is some(pieces) {
     var lines = ""
     state.add(pieces, (name, decision) => {
@@ -84,10 +90,14 @@ fn run(options: Options, policies: Policies) {
 
   trace = Input.open(options.trace?.path())
   if options.decisions { print(report.decisions_header) }
-  outcomes = replay_trace(trace, policies, options.decisions)
-  if options.chosen_budget() is some(budget) {
+  outcomes = replay_trace(trace, policies, options)
+  if options.decisions { return }
+
+  if options.only is not none and outcomes[0].containers.is_empty() {
+    print(report.no_match)
+  } else if options.chosen_budget() is some(budget) {
     print(report.comparison(outcomes, budget))
-  } else if not options.decisions {
+  } else {
     print(report.text(outcomes[0]))
   }
 }

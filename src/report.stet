@@ -11,6 +11,7 @@ import ./tracks { Decision }
 const page_bytes = 4096
 
 const no_containers = "The trace has no containers.\n"
+pub const no_match = "No container matches.\n"
 
 pub const decisions_header = "time\tcontainer\tthreshold\tmoved\tfast\tslow\n"
 

@@ -32,6 +32,12 @@ pub type Replay {
   tracks: List<Track> = [],                 // for each name, one for each policy in turn
   stopped: List<List<Stopped>>,             // for each policy
 }
+  // It only ever holds containers that were chosen.
+  claim every track in @tracks { track.has_only(@only.bytes) }
+  claim every list in @stopped {
+    every each in list { each.summary.name.bytes.starts_with(@only.bytes) }
+  }
+  claim every method { @only == old @only }
 
 // The containers are in the order in which they started.
 pub data Outcome { policy: Policy, duration: Seconds, containers: List<Summary> }
@@ -45,6 +51,7 @@ pub fn Outcome.faults(self) -> Int { @containers.sum(summary => summary.faults) 
 pub fn Replay.new(policies: Policies, lists_decisions: Bool, only: Str = "") -> Replay {
   // Decisions don't say whose they are, and are listed as if each name had one track.
   require policies.size == 1 or not lists_decisions
+  claim result.only == only
 
   Replay { policies, lists_decisions, only, stopped: List.filled(policies.size, []) }
 }
@@ -161,6 +168,11 @@ fn Replay.drop_stopped(edit self) {
 // Stops the containers that are still running, at the time of the last event. Returns an outcome
 // for each policy.
 pub fn Replay.finish(take self) -> List<Outcome> {
+  // No other container is there to count in any total or slot.
+  claim every outcome in result {
+    every summary in outcome.containers { summary.name.bytes.starts_with((old @only).bytes) }
+  }
+
   for edit track in @tracks { track.stop(@now) }
   for edit total in @totals { total = none }
   @drop_stopped()

@@ -39,6 +39,12 @@ spec fn Track.is_period_of(self, waiting: Waiting) -> Bool {
   every touch in waiting.touches { @running is some(running) and touch.time < running.next_scan }
 }
 
+// True if all its containers, running or stopped, have names that begin with `prefix`.
+pub spec fn Track.has_only(self, prefix: [u8]) -> Bool {
+  (@running is not some(running) or running.container.name.bytes.starts_with(prefix))
+    and every each in @stopped { each.summary.name.bytes.starts_with(prefix) }
+}
+
 pub fn Track.new(policy: Policy, lists_decisions: Bool) -> Track {
   Track { policy, lists_decisions }
 }
@@ -51,6 +57,10 @@ pub data Sound { batch: [Piece], lines_before: Size, end_line: Int, end: Seconds
 
 // Replays the name's lines, and then the scans that are left.
 pub fn Track.replay(edit self, name: [u8], name_number: Size, sound: Sound) {
+  claim every prefix: List<u8> {
+    if (old self).has_only(prefix) and name.starts_with(prefix) { @has_only(prefix) }
+  }
+
   pieces.prefetch(sound.batch, name_number)
   var before = sound.lines_before, waiting = Waiting {}
   for piece in sound.batch {
@@ -79,6 +89,9 @@ fn Track.add_line(
   from piece
   proved require @is_period_of(waiting)
   claim @is_period_of(waiting)
+  claim every prefix: List<u8> {
+    if (old self).has_only(prefix) and name.starts_with(prefix) { @has_only(prefix) }
+  }
 
   if line.action is not :packed_touch(_, _) or line.time >= (@running?.next_scan else 0) {
     @advance_to(line.time, edit waiting)

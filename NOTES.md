@@ -46,4 +46,4 @@
 - The default slot has to be a multiple of the period too, but only with `--budget`.
 - A container that stops at the very second a slot begins has that slot, and one that runs for no time has one slot.
 - `Best:` writes its limit without commas, so that it can be given as an option. The other numbers have them.
-- `--only` takes one text, which isn't trimmed or split at commas. One that no name could begin with, such as a space, just matches nothing.
+- `--only` takes one text, which isn't trimmed or split at commas. One that no name could begin with, such as a space, just matches nothing. If it's given twice, the last one counts.

@@ -24,6 +24,7 @@ Containers that went over the limit of 100 in 30m: 1 of 3
 | `--period 2m` | The time between scans, in whole seconds |
 | `--window 30m` | How far back each decision looks. A multiple of the period |
 | `--decisions` | In place of the report, print a tab-separated line for each scan that changed a threshold or moved pages. Times and thresholds are in seconds, and the rest in pages |
+| `--only TEXT` | Replay just the containers whose names begin with TEXT, which can't be empty |
 | `--budget N` | In place of the report, compare settings against a budget of N real faults for each container in each slot. Not with `--decisions` |
 | `--slot 30m` | With `--budget`, the length of a slot. A multiple of the period |
 | `--tolerance 2` | With `--budget`, the percentage of all slots that may be over it, rounded down. A whole number from 0 to 100 |
@@ -54,6 +55,24 @@ A slot begins at each multiple of `--slot` on the trace's clock. Each container 
 **The best is chosen in hindsight.** It's what would have done best on this trace, and is no promise for another day.
 
 **The cost** grows with the number of settings, up to that of the separate replays added together. The trace is read and parsed once, so it can come from a pipe, but each setting keeps its own copy of every container, and they're all in memory at once. On the busy day that's described below, 32 settings took 5.8 seconds and 600 MB, where their separate replays added up to 12 seconds and 1,150 MB. With 32 settings, the largest container takes 1.2 GB to start, each running one at least 350 KB, and each that has stopped about 6 KB.
+
+## Looking at one service
+`--only TEXT` chooses the containers whose names begin with TEXT. It's plain text, compared exactly, so `web-` chooses `web-1` and `web-2`, but not `web`, `Web-3` or `myweb-1`. It works with the report, `--decisions` and `--budget`, and the rows, totals, slots and `Best:` then come from the chosen containers alone.
+
+    tmp/coldtune examples/cluster.trace --fault-limit 100 --only cache
+
+```text
+container   memory  threshold  slow at end  mean saved  share  faults  worst window
+cache      3.0 GiB        12m      2.0 GiB     1.0 GiB  33.3%       8             8
+
+Saved: 1.0 GiB of 3.0 GiB (33.3%), on average over 1h
+Faults: 8
+Containers that went over the limit of 100 in 30m: 0 of 1
+```
+
+The clock is still the whole trace's, from its first event to its last, whoever's they are. So a chosen container's numbers and decisions are just what they are without `--only`, and `Saved:` averages over all that time. If none is chosen, it prints `No container matches.`, or with `--decisions` just the header, and exits with 0.
+
+The other containers aren't replayed, and take no memory for their pages. **Their lines are still checked for damage,** so a trace that's refused without `--only` is refused with it. That takes up to about 1 KB for each of them while it runs, or 16 KB with 32 settings. On the busy day that's described below, choosing 11 of the 200 containers took 40% of the time and half the memory. With 32 settings, it took a tenth of each.
 
 ## Traces
 A line is a time in whole seconds, which never goes back, then an action and a container's name. Pages are 4 KiB, and are numbered from 0 in each container. Blank lines and lines that begin with `#` are skipped.
@@ -90,6 +109,7 @@ Proved, for containers of any size:
 - **A container's memory saved** grows by one page-second for each slow page each second, from the scan that moves it until that touch or the stop. **Its worst window** is the most faults in as many periods in a row as make a window.
 - **Every fault counts in exactly one slot,** the one that has its touch's time. A container's number of slots, how many were over and its worst are those of all the slots from its start to its stop, and a setting's are those of all its containers.
 - **The best setting meets the budget,** and none that meets it saves more. A tie goes to fewer faults and then to the earlier row, and there's no best only if none meets it. A setting meets it just if its slots that are over are within the tolerance.
+- **No container counts unless it's chosen.** With `--only`, each summary that a replay ends with, and that the rows, totals and slots are made from, has a name that begins with the text. That none of the chosen ones is left out is only tested.
 - **Decisions never use future accesses.** When a scan runs, every use that its container has been given is from an earlier time. That includes touches that wait to be applied together, and those are applied before the scan runs.
 - **Parsing never panics,** whatever the bytes. That covers all of the fast parser and the plain one, from a piece of text to its lines.
 - **A trace that can't be opened gets no output.** Neither the header of `--decisions` nor anything else of a replay is printed until a read of the trace has worked.
@@ -97,13 +117,14 @@ Proved, for containers of any size:
 
 Where those proofs stop:
 - Only the parsers and the choice of a threshold from a histogram are proved not to panic. The rest is proved of calls that return. Elsewhere, indexes and sums are checked at run time, as is that the slow count stays between 0 and the total, and that a container saves no more memory than it holds. Running out of memory ends the program with 102, unless the system kills it first.
-- They begin with the times and pages that a container is given, and end with its decisions and its summary. Those of the best setting begin with each setting's summaries, and end with the choice of a row. What comes before, between and after is only tested.
+- They begin with the times and pages that a container is given, and end with its decisions and its summary. That of `--only` covers the whole replay, from its parsed lines to its summaries. Those of the best setting begin with each setting's summaries, and end with the choice of a row. What comes before, between and after is only tested.
 
 Only tested:
 - The fast parser reads the same times and pages as the plain one, and each line reaches its container, in order, wherever the pieces and batches end.
 - A scan happens at each multiple of the period. Skipping the end of a long silence changes nothing.
 - The report shows each container's summary, and its averages, shares and totals are right.
 - Each setting's containers get just what a replay with that setting alone gives, with a budget or without. That's tried on generated traces, and with 32 settings on an hour of the busy day.
+- With `--only`, each chosen container gets just the numbers and decisions that it gets among all, and no other has decisions or takes memory for its pages. Damage is refused at the same line, whoever's it is. The text that's given is the one that's compared.
 - The lists are read and paired in order, wrong ones are refused, and the comparison shows each setting's numbers and names the one that was chosen.
 - A damaged trace is refused at the right line, and nothing past it is replayed. A sound one isn't refused.
 - A start is refused unless it has from 1 to 2^33 pages, and any that's allowed is replayed in 64 MiB. That's tried at and beside each power of two.

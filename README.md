@@ -101,15 +101,15 @@ Each page has a one-byte age: the number of whole periods that it has sat idle, 
 src/rules.stet says what a use and a scan do to one page. The claims compare the real pages with that, however they're stored, and the lemmas are in src/proofs/.
 
 Proved, for containers of any size:
-- **The threshold** is the lowest that would have met the limit over the container's latest periods, as many as make a window. After its first window, a container only goes without one if none would have. The window's histogram is the sum of those periods' own, and the period's has each idle page that's used, once, at its age.
-- **A scan moves exactly** the fast pages that have reached the threshold, and brings none back. With no threshold, or in a container's first window, every page stays in its tier. This is proved of each page as it is when it catches up, however many scans it has missed.
+- **The threshold** is the lowest, from 1 to 255 periods, that would have met the limit over the container's last window. After its first window, a container only goes without one if none of those would have. That's judged on every use of an idle page in the window, each counted once, at the page's age.
+- **A scan moves exactly** the fast pages that have reached the threshold, and brings none back. With no threshold, or in a container's first window, every page stays in its tier.
 - **The counts are those of the pages:** the slow ones, the fast ones and the idle ones of each age. So fast and slow add up to the total, which never changes.
-- **A scan counts as a decision** just if it moved pages or changed the threshold, and the decision has that scan's numbers. Collecting and printing the decisions is only tested.
+- **A scan counts as a decision** just if it moved pages or changed the threshold, and the decision has that scan's numbers.
 - **Between scans,** a page only changes by being used. Touches use just the pages that they name, even when they're applied together. A container's faults are just the pages that came back from slow memory, and each is put down to the first touch that names its page.
 - **A container's memory saved** grows by one page-second for each slow page each second, from the scan that moves it until that touch or the stop. **Its worst window** is the most faults in as many periods in a row as make a window.
 - **Every fault counts in exactly one slot,** the one that has its touch's time. A container's number of slots, how many were over and its worst are those of all the slots from its start to its stop, and a setting's are those of all its containers.
-- **The best setting meets the budget,** and none that meets it saves more. A tie goes to fewer faults and then to the earlier row, and there's no best only if none meets it. A setting meets it just if its slots that are over are within the tolerance.
-- **No container counts unless it's chosen.** With `--only`, each summary that a replay ends with, and that the rows, totals and slots are made from, has a name that begins with the text. That none of the chosen ones is left out is only tested.
+- **The best setting meets the budget,** and none that meets it saves more. A tie goes to fewer faults and then to the earlier row, and there's no best only if none meets it. Meeting it means that no more slots are over than the tolerance allows.
+- **With `--only`, no other container counts.** What's proved is that the rows, totals and slots are made only from results whose names begin with the text. That every chosen container has a result, and that no other container's touches get into it, is only tested.
 - **Decisions never use future accesses.** When a scan runs, every use that its container has been given is from an earlier time. That includes touches that wait to be applied together, and those are applied before the scan runs.
 - **Parsing never panics,** whatever the bytes. That covers all of the fast parser and the plain one, from a piece of text to its lines.
 - **A trace that can't be opened gets no output.** Neither the header of `--decisions` nor anything else of a replay is printed until a read of the trace has worked.
@@ -117,7 +117,7 @@ Proved, for containers of any size:
 
 Where those proofs stop:
 - Only the parsers and the choice of a threshold from a histogram are proved not to panic. The rest is proved of calls that return. Elsewhere, indexes and sums are checked at run time, as is that the slow count stays between 0 and the total, and that a container saves no more memory than it holds. Running out of memory ends the program with 102, unless the system kills it first.
-- They begin with the times and pages that a container is given, and end with its decisions and its summary. That of `--only` covers the whole replay, from its parsed lines to its summaries. Those of the best setting begin with each setting's summaries, and end with the choice of a row. What comes before, between and after is only tested.
+- The rules about a container are proved from the touches and scans that it's given to its decisions and final numbers. Those about the best setting are proved from those numbers to the choice of a row. Reading the options and the trace, giving each container its own touches and scans, and collecting and printing the answers, decisions included, are only tested.
 
 Only tested:
 - The fast parser reads the same times and pages as the plain one, and each line reaches its container, in order, wherever the pieces and batches end.

@@ -242,6 +242,110 @@ test "a setting meets the budget if its slots that are over are within the toler
   })
 }
 
+test "short jobs don't loosen the budget" with scenarios {
+  expected = """
+    window  limit  mean saved  share  faults  worst slot  slots over  meets
+    10m       100     7.6 MiB  75.5%   1,000       1,000           1     no
+    1h        100         0 B   0.0%       0           0           0    yes
+
+    Budget: 100 in 30m
+    Slots: 63, of which 0 may be over
+    Short containers, left out of the tolerance: 60
+    Best: --fault-limit 100 --period 2m --window 1h
+
+    """
+
+  with_tool(() => {
+    jobs = List.filled_by(60, i => "{10 * i} start job{i} 1\n{10 * i + 5} stop job{i}\n").join("")
+    input = "0 start db 2560\n{jobs}2400 touch db 0-999\n3600 stop db\n"
+    expect run_command("--budget 100 --fault-limit 100 --window 10m,1h", input)
+      == CommandResult { stdout: expected }
+  })
+}
+
+const slots_of_100s = "--budget 3 --slot 100s --period 10s --window 20s --fault-limit 1000"
+
+// edge runs for exactly a slot. Each less runs for a second less, and late until the trace's end.
+test "a container is short if it runs for less than a slot" with scenarios {
+  trace = """
+    0 start a 100
+    50 start edge 10
+    60 start less 10
+    90 touch a 0-9
+    150 stop edge
+    159 stop less
+    160 start less 10
+    259 stop less
+    260 start late 10
+    299 touch a 0
+
+    """
+
+  expected = """
+    window  limit  mean saved  share  faults  worst slot  slots over  meets
+    20s     1,000   404.9 KiB  90.9%      11          10           1    yes
+
+    Budget: 3 in 1m40s
+    Slots: 10, of which 2 may be over
+    Short containers, left out of the tolerance: 3
+    Best: --fault-limit 1000 --period 10s --window 20s
+
+    """
+
+  with_tool(() => {
+    expect run_command("{slots_of_100s} --tolerance 40", input: trace)
+      == CommandResult { stdout: expected }
+  })
+}
+
+test "a short container's slot can be over, whatever the tolerance" with scenarios {
+  expected = """
+    window  limit  mean saved  share  faults  worst slot  slots over  meets
+    20s     1,000   302.2 KiB  75.5%      10          10           1     no
+
+    Budget: 3 in 1m40s
+    Slots: 1, of which 0 may be over
+    Short containers, left out of the tolerance: 1
+    Best: none
+
+    """
+
+  with_tool(() => {
+    input = "0 start job 100\n60 touch job 0-9\n90 stop job\n"
+    expect run_command("{slots_of_100s} --tolerance 100", input)
+      == CommandResult { stdout: expected }
+  })
+}
+
+test "only the chosen containers are counted as short" with scenarios {
+  trace = """
+    0 start web-1 100
+    10 start job 1
+    15 stop job
+    20 start web-2 10
+    25 stop web-2
+    150 touch web-1 0-9
+    200 stop web-1
+
+    """
+
+  expected = """
+    window  limit  mean saved  share  faults  worst slot  slots over  meets
+    20s     1,000   356.0 KiB  88.7%      10          10           1    yes
+
+    Budget: 3 in 1m40s
+    Slots: 4, of which 1 may be over
+    Short containers, left out of the tolerance: 1
+    Best: --fault-limit 1000 --period 10s --window 20s
+
+    """
+
+  with_tool(() => {
+    expect run_command("{slots_of_100s} --tolerance 34 --only web-", input: trace)
+      == CommandResult { stdout: expected }
+  })
+}
+
 test "the slots of the longest silence are counted, and not visited" with scenarios {
   expected = """
     window  limit  mean saved  share  faults  worst slot  slots over  meets

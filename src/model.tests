@@ -2,9 +2,10 @@
 // histograms or bit masks. It remembers when each page was used, and steps a second at a time.
 import random
 import ./pieces { Piece }
-import ./policy { Budget, Policy }
+import ./policy { Budget, Percent, Policy }
 import ./replay { Replay }
 import ./runs { zone_size }
+import ./scores { Score }
 import ./slots { Tally }
 
 // A touch has the first and last page of each of its ranges.
@@ -16,6 +17,7 @@ type Results {
   decisions: List<(Int, Text)> = [],
   summaries: List<Text> = [],
   slots: List<Tally> = [],
+  may_be_over: i128 = 0,
 }
 
 // `idle` is how long the page had been idle at the latest scan before this use.
@@ -125,6 +127,9 @@ fn modeled(events: [Event], policy: Policy, only: Str = "") -> Results {
   results.summaries = models.map(model => model.summary(now, policy))
   if policy.budget is some(budget) {
     results.slots = models.map(model => model.slots(now, budget))
+    others = models.filter(model => model.started + budget.slot <= (model.stopped else now))
+    results.may_be_over =
+      others.sum(model => model.slots(now, budget).count) * budget.tolerance / 100
   }
 
   results
@@ -156,7 +161,12 @@ fn replayed(events: [Event], policy: Policy, only: Str = "") -> Results {
     })
   }
 
-  containers = state.finish()[0].containers
+  outcome = state.finish()[0]
+  if policy.budget is some(budget) {
+    results.may_be_over = Score.of(outcome).allowance(budget.tolerance)
+  }
+
+  containers = outcome.containers
   results.slots = containers.filter_map(each => each.slots)
   results.summaries = containers.map(each => {
     "{each.name} {each.pages} {each.lifetime} {Int(each.threshold else -1)} "
@@ -286,6 +296,18 @@ test "each fault is in the slot of its touch" (seed: u32, choices: Choices, slot
   results = replayed(events, policy)
   expect results == modeled(events, policy)
   expect results.slots.size == results.summaries.size
+}
+
+test "the tolerance is a share of the slots of containers that aren't short" (
+  seed: u32,
+  choices: Choices,
+  slot: Few,
+  tolerance: Percent,
+) {
+  budget = Budget { faults: 0, slot: slot * slot * choices.period, tolerance }
+  policy = Policy { ..choices.policy(), budget }
+  (events, only) = (any_trace(seed, policy, long_gaps: 0), each("", "c0"))
+  expect replayed(events, policy, only) == modeled(events, policy, only)
 }
 
 // What happens from some moment on.

@@ -1,4 +1,5 @@
 // Judges each setting's replay against the budget, and picks the best.
+import ./container { Summary }
 import ./policy { Percent, Policy }
 import ./replay { Outcome }
 
@@ -47,6 +48,16 @@ pub fn Score.allowance(self, tolerance: Percent) -> i128 {
   claim 100 * result <= @slots * tolerance < 100 * (result + 1)
 
   @slots * tolerance / 100
+}
+
+// A short container never raises the number of slots that may be over, wherever it's added.
+pub proof fn short_adds_no_allowance(before: Outcome, after: Outcome, at: Size, added: Summary) {
+  require before.policy.budget is some(budget) and added.lifetime < budget.slot
+  require after.policy == before.policy, at <= before.containers.size
+  require after.containers == before.containers[..at] + [added] + before.containers[at..]
+  claim every tolerance: Percent {
+    Score.of(after).allowance(tolerance) == Score.of(before).allowance(tolerance)
+  }
 }
 
 pub fn Score.meets(self, tolerance: Percent) -> Bool {

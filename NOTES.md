@@ -19,6 +19,7 @@
 13. The best setting meets the budget, and none that meets it saves more.
 14. With `--only`, a chosen container's numbers and decisions are just what they are without it.
 15. No other container counts in any total or slot, or takes memory for its pages.
+16. A short container never raises the number of slots that may be over.
 
 ## Other rules
 - Scans happen at each multiple of the period on the trace's clock. An event at the very time of a scan comes after it.
@@ -45,5 +46,6 @@
 - An item of a list is otherwise read as it would be alone, and it's a repeat if it has the same value as another, however they're written.
 - The default slot has to be a multiple of the period too, but only with `--budget`.
 - A container that stops at the very second a slot begins has that slot, and one that runs for no time has one slot.
+- A short container's lines move the trace's clock like any others. So if one is the trace's last, the containers that are still running last until then, and have the slots for that time.
 - `Best:` writes its limit without commas, so that it can be given as an option. The other numbers have them.
 - `--only` takes one text, which isn't trimmed or split at commas. One that no name could begin with, such as a space, just matches nothing. If it's given twice, the last one counts.

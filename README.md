@@ -27,7 +27,7 @@ Containers that went over the limit of 100 in 30m: 1 of 3
 | `--only TEXT` | Replay just the containers whose names begin with TEXT, which can't be empty |
 | `--budget N` | In place of the report, compare settings against a budget of N real faults for each container in each slot. Not with `--decisions` |
 | `--slot 30m` | With `--budget`, the length of a slot. A multiple of the period |
-| `--tolerance 2` | With `--budget`, the percentage of all slots that may be over it, rounded down. A whole number from 0 to 100 |
+| `--tolerance 2` | With `--budget`, how many slots may be over it, as a percentage of the slots of containers that aren't short, rounded down. A whole number from 0 to 100 |
 
 With no file, or with `-`, it reads standard input. It exits with 1 for a damaged trace, 2 for a wrong option or a file that can't be read, and 3 if output was lost.
 
@@ -52,12 +52,14 @@ Best: --fault-limit 100 --period 2m --window 30m
 
 A slot begins at each multiple of `--slot` on the trace's clock. Each container has its own, from the one in which it starts to the one in which it stops, and a slot is over if its container suffered more than the budget in it. `mean saved`, `share` and `faults` are the totals of that setting's report, and `worst slot` is the most faults in any one slot. `Best:` is the setting that saves most among those that meet the budget, compared exactly and not as shown. A tie goes to fewer faults, and then to the earlier row. If none meets it, that's `Best: none`, and the exit code is still 0.
 
+**Short containers add nothing to the tolerance.** A container is short if it runs for less time than `--slot`, counted to its stop or the trace's end. Exactly that long isn't short. The tolerance is a share of just the other containers' slots, rounded down. A short container's slots still count in `Slots:` and can still be over, even with `--tolerance 100`, and its faults and savings count like any other's. If any are short, a line after `Slots:` says how many, as in `Short containers, left out of the tolerance: 100`. Quiet containers that run longer do still add to the tolerance, even if they never fault, so many of those loosen the budget for the rest.
+
 **The best is chosen in hindsight.** It's what would have done best on this trace, and is no promise for another day.
 
 **The cost** grows with the number of settings, up to that of the separate replays added together. The trace is read and parsed once, so it can come from a pipe, but each setting keeps its own copy of every container, and they're all in memory at once. On the busy day that's described below, 32 settings took 5.8 seconds and 600 MB, where their separate replays added up to 12 seconds and 1,150 MB. With 32 settings, the largest container takes 1.2 GB to start, each running one at least 350 KB, and each that has stopped about 6 KB.
 
 ## Looking at one service
-`--only TEXT` chooses the containers whose names begin with TEXT. It's plain text, compared exactly, so `web-` chooses `web-1` and `web-2`, but not `web`, `Web-3` or `myweb-1`. It works with the report, `--decisions` and `--budget`, and the rows, totals, slots and `Best:` then come from the chosen containers alone.
+`--only TEXT` chooses the containers whose names begin with TEXT. It's plain text, compared exactly, so `web-` chooses `web-1` and `web-2`, but not `web`, `Web-3` or `myweb-1`. It works with the report, `--decisions` and `--budget`, and the rows, totals, slots, count of short containers and `Best:` then come from the chosen containers alone.
 
     tmp/coldtune examples/cluster.trace --fault-limit 100 --only cache
 
@@ -109,6 +111,7 @@ Proved, for containers of any size:
 - **A container's memory saved** grows by one page-second for each slow page each second, from the scan that moves it until that touch or the stop. **Its worst window** is the most faults in as many periods in a row as make a window.
 - **Every fault counts in exactly one slot,** the one that has its touch's time. A container's number of slots, how many were over and its worst are those of all the slots from its start to its stop, and a setting's are those of all its containers.
 - **The best setting meets the budget,** and none that meets it saves more. A tie goes to fewer faults and then to the earlier row, and there's no best only if none meets it. Meeting it means that no more slots are over than the tolerance allows.
+- **A short container never raises the number of slots that may be over,** given how long the others ran. That number is the tolerance's share of just the other containers' slots, rounded down.
 - **With `--only`, no other container counts.** What's proved is that the rows, totals and slots are made only from results whose names begin with the text. That every chosen container has a result, and that no other container's touches get into it, is only tested.
 - **Decisions never use future accesses.** When a scan runs, every use that its container has been given is from an earlier time. That includes touches that wait to be applied together, and those are applied before the scan runs.
 - **Parsing never panics,** whatever the bytes. That covers all of the fast parser and the plain one, from a piece of text to its lines.

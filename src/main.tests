@@ -298,6 +298,13 @@ test "a container is short if it runs for less than a slot" with scenarios {
   })
 }
 
+test "the number of short containers has commas" with scenarios {
+  with_tool(() => {
+    input = List.filled_by(1000, _ => "0 start job 1\n0 stop job\n").join("")
+    expect run_command(slots_of_100s, input).stdout.contains("left out of the tolerance: 1,000\n")
+  })
+}
+
 test "a short container's slot can be over, whatever the tolerance" with scenarios {
   expected = """
     window  limit  mean saved  share  faults  worst slot  slots over  meets
@@ -381,6 +388,7 @@ test "a budget for a trace with no containers, or with no time" with scenarios {
 
     Budget: 0 in 30m
     Slots: 1, of which 0 may be over
+    Short containers, left out of the tolerance: 1
     Best: --fault-limit 0 --period 2m --window 30m
 
     """

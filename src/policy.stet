@@ -5,11 +5,11 @@ pub type Seconds = Size
 
 pub type Percent = Int where 0 <= it <= 100
 
-// The real faults that the operator can bear.
+// The real faults that the operator can bear. A container is short if it runs for less than a slot.
 pub data Budget {
   faults: Size,  // for each container in each slot
   slot: Seconds,
-  tolerance: Percent,  // the share of all slots that may have more
+  tolerance: Percent,  // the share of slots that may have more, to which short containers add none
 } where slot >= 1
 
 pub data Policy {

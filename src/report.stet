@@ -75,10 +75,17 @@ pub fn comparison(outcomes: [Outcome], budget: Budget) -> Text {
   """
     {aligned(rows)}
     Budget: {budget.faults.with_commas()} in {time_span(budget.slot)}
-    Slots: {scored[0].slots.text().with_commas()}, of which {scored[0].allowance(budget.tolerance).text().with_commas()} may be over
+    {slot_lines(scored[0], budget)}
     Best: {best else "none"}
 
     """
+}
+
+fn slot_lines(score: Score, budget: Budget) -> Text {
+  allowance = score.allowance(budget.tolerance).text().with_commas()
+  slots = "Slots: {score.slots.text().with_commas()}, of which {allowance} may be over"
+  if score.short_containers == 0 { return slots }
+  "{slots}\nShort containers, left out of the tolerance: {score.short_containers.with_commas()}"
 }
 
 fn score_row(score: Score, duration: Seconds, budget: Budget) -> List<Text> {

@@ -9,25 +9,42 @@ pub data Score {
   saved: i128,
   held: i128,
   faults: Int,
-  slots: i128,  // A single container can have 2^56.
+  slots: i128,          // A single container can have 2^56.
+  lasting_slots: i128,  // those of the containers that aren't short
+  short_containers: Size,
   slots_over: Int,
   worst_slot: Size,
-} where slots >= 0
+} where slots >= 0, lasting_slots >= 0
 
 pub fn Score.of(outcome: Outcome) -> Score {
   claim result.policy == outcome.policy
   claim result.saved == outcome.containers.sum(summary => summary.slow_page_seconds)
   claim result.faults == outcome.containers.sum(summary => summary.faults)
   claim result.slots == outcome.containers.sum(summary => summary.slots?.count else 0)
+  claim if outcome.policy.budget is some(budget) {
+    result.short_containers == outcome.containers.count(summary => summary.lifetime < budget.slot)
+      and result.lasting_slots == outcome.containers.sum(summary => {
+        if summary.lifetime >= budget.slot { summary.slots?.count else 0 } else { 0 }
+      })
+  }
+
   claim result.slots_over == outcome.containers.sum(summary => summary.slots?.over else 0)
   claim every summary in outcome.containers { (summary.slots?.worst else 0) <= result.worst_slot }
   claim result.worst_slot == 0
     or any summary in outcome.containers { summary.slots?.worst == result.worst_slot }
 
-  var slots: i128 = 0, slots_over = 0, worst_slot: Size = 0
+  budget = outcome.policy.budget else panic("the replay had a budget")
+  var slots: i128 = 0, lasting_slots: i128 = 0, short_containers: Size = 0
+  var slots_over = 0, worst_slot: Size = 0
   for summary in outcome.containers {
     tally = summary.slots else panic("the replay had a budget")
     slots += tally.count
+    if summary.lifetime < budget.slot {
+      short_containers += 1
+    } else {
+      lasting_slots += tally.count
+    }
+
     slots_over += tally.over
     worst_slot = max(worst_slot, tally.worst)
   }
@@ -38,6 +55,8 @@ pub fn Score.of(outcome: Outcome) -> Score {
     held: outcome.held(),
     faults: outcome.faults(),
     slots,
+    lasting_slots,
+    short_containers,
     slots_over,
     worst_slot,
   }
@@ -45,18 +64,24 @@ pub fn Score.of(outcome: Outcome) -> Score {
 
 // How many slots may be over.
 pub fn Score.allowance(self, tolerance: Percent) -> i128 {
-  claim 100 * result <= @slots * tolerance < 100 * (result + 1)
+  claim 100 * result <= @lasting_slots * tolerance < 100 * (result + 1)
 
-  @slots * tolerance / 100
+  @lasting_slots * tolerance / 100
 }
 
 // A short container never raises the number of slots that may be over, wherever it's added.
-pub proof fn short_adds_no_allowance(before: Outcome, after: Outcome, at: Size, added: Summary) {
+pub proof fn short_adds_no_allowance(
+  before: Outcome,
+  after: Outcome,
+  at: Size,
+  added: Summary,
+  tolerance: Percent,
+) {
   require before.policy.budget is some(budget) and added.lifetime < budget.slot
   require after.policy == before.policy, at <= before.containers.size
   require after.containers == before.containers[..at] + [added] + before.containers[at..]
-  claim every tolerance: Percent {
-    Score.of(after).allowance(tolerance) == Score.of(before).allowance(tolerance)
+  claim if Score.of(before) returns was and Score.of(after) returns now {
+    now.allowance(tolerance) == was.allowance(tolerance)
   }
 }
 
@@ -66,9 +91,10 @@ pub fn Score.meets(self, tolerance: Percent) -> Bool {
   @slots_over <= @allowance(tolerance)
 }
 
-// The slots that are over make up no more than the tolerated share of them all, with no rounding.
+// The slots that are over, whoever's they are, come to no more than the tolerated share of the
+// lasting containers' slots, with no rounding.
 spec fn Score.is_bearable(self, tolerance: Percent) -> Bool {
-  100 * @slots_over <= tolerance * @slots
+  100 * @slots_over <= tolerance * @lasting_slots
 }
 
 fn Score.beats(self, other: Score) -> Bool {

@@ -1,10 +1,22 @@
 import ./container { Summary }
+import ./policy { Budget }
 import ./slots { Tally }
 
-const any_policy = Policy { period: 1, window: 1, fault_limit: 0 }
+const any_budget = Budget { faults: 0, slot: 100, tolerance: 0 }
+const any_policy = Policy { period: 1, window: 1, fault_limit: 0, budget: any_budget }
 
 fn score(saved: i128, faults: Int, slots_over: Int, slots: i128 = 100) -> Score {
-  Score { policy: any_policy, saved, held: 1 << 100, faults, slots, slots_over, worst_slot: 0 }
+  Score {
+    policy: any_policy,
+    saved,
+    held: 1 << 100,
+    faults,
+    slots,
+    lasting_slots: slots,
+    short_containers: 0,
+    slots_over,
+    worst_slot: 0,
+  }
 }
 
 test "the share of slots that may be over is rounded down" {
@@ -47,6 +59,8 @@ test "a score adds up its containers, but has the worst of their slots" {
       held: 3000,
       faults: 101,
       slots: 8,
+      lasting_slots: 8,
+      short_containers: 0,
       slots_over: 3,
       worst_slot: 40,
     }

@@ -20,6 +20,7 @@
 14. With `--only`, a chosen container's numbers and decisions are just what they are without it.
 15. No other container counts in any total or slot, or takes memory for its pages.
 16. A short container never raises the number of slots that may be over.
+17. A range that's repeated within a period costs little more than reading it, wherever its pages lie, however it's written, and whether or not it causes faults.
 
 ## Other rules
 - Scans happen at each multiple of the period on the trace's clock. An event at the very time of a scan comes after it.

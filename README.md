@@ -95,7 +95,8 @@ Each page has a one-byte age: the number of whole periods that it has sat idle, 
 - The trace is read a few megabytes at a time. All the cores parse a batch, check it for damage, and then share out its containers.
 - Neighboring pages that are equally old share the byte for their age. Memory that's too varied for that has a byte for each page, and takes 1.4 bytes a page in all.
 - A scan works on a count of the pages of each age. A page's own age catches up when it's next used.
-- A period's touches are applied together, so a page that its ranges cover isn't visited again.
+- A period's touches are applied together, so ranges that overlap are visited as one. That's for lines with single spaces and pages of up to 8 digits. Others are read and applied one at a time, and the busy day below takes four times as long with tabs.
+- Each container remembers which wide ranges it has used since its last scan, and skips them. So a range that's repeated within a period costs little more than reading it, wherever its pages lie, however it's written, and whether or not it causes faults.
 
 `slow/day.sh` writes a day of one busy host: 200 containers and 149 million pages, in 1.7 million lines and 455 MB. On a four-core Xeon with AVX-512, replaying it takes about 0.6 seconds and 33 MB. One container is replayed by one core, and accesses to random pages of a large one go at about 8 million a second. Each running container takes about 11 KB, however small it is, and at least 64 bytes for each period in its window.
 
@@ -107,7 +108,7 @@ Proved, for containers of any size:
 - **A scan moves exactly** the fast pages that have reached the threshold, and brings none back. With no threshold, or in a container's first window, every page stays in its tier.
 - **The counts are those of the pages:** the slow ones, the fast ones and the idle ones of each age. So fast and slow add up to the total, which never changes.
 - **A scan counts as a decision** just if it moved pages or changed the threshold, and the decision has that scan's numbers.
-- **Between scans,** a page only changes by being used. Touches use just the pages that they name, even when they're applied together. A container's faults are just the pages that came back from slow memory, and each is put down to the first touch that names its page.
+- **Between scans,** a page only changes by being used. Touches use just the pages that they name, even when they're applied together or skip what was used already. A container's faults are just the pages that came back from slow memory, and each is put down to the first touch that names its page.
 - **A container's memory saved** grows by one page-second for each slow page each second, from the scan that moves it until that touch or the stop. **Its worst window** is the most faults in as many periods in a row as make a window.
 - **Every fault counts in exactly one slot,** the one that has its touch's time. A container's number of slots, how many were over and its worst are those of all the slots from its start to its stop, and a setting's are those of all its containers.
 - **The best setting meets the budget,** and none that meets it saves more. A tie goes to fewer faults and then to the earlier row, and there's no best only if none meets it. Meeting it means that no more slots are over than the tolerance allows.
@@ -130,6 +131,7 @@ Only tested:
 - With `--only`, each chosen container gets just the numbers and decisions that it gets among all, and no other has decisions or takes memory for its pages. Damage is refused at the same line, whoever's it is. The text that's given is the one that's compared.
 - The lists are read and paired in order, wrong ones are refused, and the comparison shows each setting's numbers and names the one that was chosen.
 - A damaged trace is refused at the right line, and nothing past it is replayed. A sound one isn't refused.
+- Repeated ranges cost little. That's tried on drawn pages, spellings and batches, with faults and without, and through the built program on two hours, or with `slow/repeats.sh` on whole days.
 - A start is refused unless it has from 1 to 2^33 pages, and any that's allowed is replayed in 64 MiB. That's tried at and beside each power of two.
 
 Those tests compare the program with plain versions that take one line at a time, on damaged traces too, and with a slow model that works from the times of accesses. The model's traces have containers of up to 163,841 pages, and up to 100 pages and ranges to a line. Other tests replace a trace's future and expect the same decisions until then, on containers of millions of pages and on an hour of the busy day.

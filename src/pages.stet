@@ -9,11 +9,15 @@ import ./blocks { Block, block_size }
 import ./idle { Saved, Scans }
 import ./rules { Page, count_due, count_idle, count_slow, just_used, records_reuses }
 import ./runs { Offset, Runs, zone_size }
+import ./visited { Visited }
 
 // This is 32 TiB. Starting a container takes memory in proportion to its size, up to about 40 MB.
 pub const max_pages = 1 << 33
 
 pub type PageCount = Int where 1 <= it <= max_pages
+
+// A walk of more steps than this is remembered. A shorter one costs about as little to repeat.
+const few_steps = 8
 
 // The pages from `first` to `last`, including both.
 pub data Range { first: Size, last: Size } where first <= last
@@ -31,6 +35,7 @@ pub type Pages {
   pub readonly reuses: Histogram,
   census: Histogram,  // how old all the pages were at the last scan
   cells: Cells,
+  visited: Visited = Visited.new(),
 } where slow <= total
   claim @cells.is_valid() and @cells.total == @total
 
@@ -41,6 +46,9 @@ pub type Pages {
   }
 
   claim @census.sum() == @total
+
+  // A walk only skips pages that are used already.
+  claim every page in 0..@total { not @visited.has(page) or @cells.page(page) == just_used() }
 
 // Every page, in order, as it would be if it caught up now.
 pub spec fn Pages.each(self) -> List<Page> { @cells.pages_in(0, @total) }
@@ -125,6 +133,7 @@ pub simd fn Pages.touch_unless_slow(edit self, range: Range) -> Range? {
   spared
 }
 
+// Goes through the range a block or a stretch at a step, and past each visited range in one.
 inline fn Pages.walk(edit self, range: Range, spares_slow: Bool) -> Range? {
   proved require range.last < @total
   claim @total == old @total
@@ -146,36 +155,58 @@ inline fn Pages.walk(edit self, range: Range, spares_slow: Bool) -> Range? {
       )
   }
 
-  var at = range.first, spared: Range? = none, follows_use = false
+  // The pages from `used_from` up to `at` are all used, and it took `steps` to get past them.
+  var at = range.first, spared: Range? = none, used_from = range.first, steps = 0
   while at <= range.last {
-    invariant @total == old @total and range.first <= at <= range.last + 1
-    invariant if spared is some(left) {
-      spares_slow and left.first >= range.first and left.last < at
+    invariant @total == old @total and range.first <= used_from <= at <= range.last + 1
+    invariant @has_come_to(old self, range.first, at, spared, spares_slow)
+    invariant every i in used_from..at { @cells.page(i) == just_used() }
+
+    known = @visited.next_from(at)
+    end = min(known?.first else @total, range.last + 1)
+    var follows_use = false
+    while at < end {
+      invariant @total == old @total and range.first <= used_from <= at <= range.last + 1
+      invariant @has_come_to(old self, range.first, at, spared, spares_slow)
+      invariant every i in used_from..at { @cells.page(i) == just_used() }
+      invariant every i in 0..@total {
+        if known is some(ahead) and ahead.has(i) { @cells.page(i) == just_used() }
+      }
+
+      invariant known is not some(ahead) or at <= ahead.last
+      invariant not follows_use
+        or at >= end
+        or (@cells.begins_at(at) and at > 0 and @cells.page(at - 1) == just_used())
+
+      spec before = @cells
+      step = @cells.step(at, end - 1, spares_slow, follows_use, edit @reuses)
+      spec used_to = if step.is_used { step.end } else { at }
+      proof use_changes_counts(before, @cells, at, used_to)
+      proof counts_add_up(old @cells, before, range.first, at, used_to)
+      prove not spares_slow or step.faults == 0 by {
+        count_range(before.pages_in(at, used_to), page => page.is_slow)
+      }
+
+      @slow -= step.faults
+      steps += 1
+      if not step.is_used {
+        if steps > few_steps { @visited.add(Range { first: used_from, last: at - 1 }) }
+        spared = Range { first: spared?.first else at, last: step.end - 1 }
+        (used_from, steps) = (step.end, 0)
+      }
+
+      (at, follows_use) = (step.end, step.is_used)
     }
 
-    invariant every i in 0..@total { @cells.has_walked(old @cells, i, range.first, at, spared) }
-    invariant not follows_use
-      or at > range.last
-      or (@cells.begins_at(at) and at > 0 and @cells.page(at - 1) == just_used())
-    invariant if spares_slow {
-      @slow == old @slow
-    } else {
-      (old @cells).counts_use(range.first, at, old @slow - @slow, old @reuses, @reuses)
+    if known is some(ahead) and ahead.first <= at {
+      past = min(ahead.last, range.last) + 1
+      proof none_are_counted(@cells.pages_in(at, past))
+      proof counts_add_up(old @cells, @cells, range.first, at, past)
+      (at, steps) = (past, steps + 1)
     }
-
-    spec before = @cells
-    step = @cells.step(at, range.last, spares_slow, follows_use, edit @reuses)
-    spec used_to = if step.is_used { step.end } else { at }
-    proof use_changes_counts(before, @cells, at, used_to)
-    proof counts_add_up(old @cells, before, range.first, at, used_to)
-    @slow -= step.faults
-    if not step.is_used {
-      spared = Range { first: spared?.first else at, last: step.end - 1 }
-    }
-
-    (at, follows_use) = (step.end, step.is_used)
   }
 
+  if steps > few_steps { @visited.add(Range { first: used_from, last: range.last }) }
   spared
 }
 
@@ -267,6 +298,7 @@ pub fn Pages.scan(edit self, threshold: Threshold?) -> Size {
 
   grow_older(edit @census, @reuses)
   @reuses = empty_histogram
+  @visited = Visited.new()
   @cells.scan(threshold)
   spec before = (old @cells).pages_in(0, @total)
   spec after = @cells.pages_in(0, @total)

@@ -189,3 +189,19 @@ test "stretches that are all used together become one again" {
   pair.touch(0, 3999)
   expect pair.real.cells.stretches.size - pair.real.cells.spare_stretches.size == 1
 }
+
+test "wide ranges that overlap agree with the plain version, where they skip pages" (seed: u32) {
+  var pair = Pair.new(3000), rng = random.new(seed)
+  pair.scan(none)
+  for page in 0..3000 by 2 { pair.touch_quickly(page, page) }
+  for _ in 0..4 {
+    pair.scan(Threshold.of(rng.below(3)))
+    for _ in 0..5 {
+      (a, b) = (rng.below(3000), rng.below(3000))
+      pair.touch_quickly(min(a, b), max(a, b))
+    }
+  }
+
+  pair.touch(0, 2999)
+  expect pair.real.visited.next_from(0) is not none
+}

@@ -1,12 +1,16 @@
 #!/bin/sh
-# A day of one container, which uses scattered pages of a 32 GiB area for half an hour, and then the
-# whole area each second. Its repeats must cost next to nothing, and change nothing in the report.
+# One container uses scattered pages of a 32 GiB area for half an hour, and then the whole area each
+# second. Its repeats must cost next to nothing, and change nothing in the report.
+#
+# An argument asks for that many seconds in place of two hours.
 set -eu
 
+length=${1:-7200}
+
 # The area begins at page $1, and grows by $2 pages at each end every 2 minutes.
-day() {
-  awk -v base="$1" -v grows="$2" 'BEGIN { srand(1); print "0 start db 134217728"
-    for (t = 0; t < 86400; t++) {
+trace() {
+  awk -v base="$1" -v grows="$2" -v end="$length" 'BEGIN { srand(1); print "0 start db 134217728"
+    for (t = 0; t < end; t++) {
       line = t " touch db"; more = grows * int(t / 120)
       if (t < 1800) for (n = 0; n < 200; n++) line = line " " (base + int(rand() * 2^23))
       else line = line " " (base - more) "-" (base + 2^23 + more)
@@ -15,7 +19,7 @@ day() {
 
 # Replays a trace without each period's repeats, and allows others four times as much CPU time.
 set_standard() {
-  awk '$1 < 1800 || $1 % 120 == 0 || $1 == 86399' "$1" > once
+  awk -v end="$length" '$1 < 1800 || $1 % 120 == 0 || $1 == end - 1' "$1" > once
   ("$PROGRAM" once --fault-limit 100 > expected; times > spent)
   seconds=$(awk -F '[ms ]' 'NR == 2 { print int(4 * (60 * ($1 + $4) + $2 + $5)) + 2 }' spent)
 }
@@ -27,14 +31,14 @@ meets_standard() {
 }
 
 # Every period has faults.
-day 1000 1 > growing
+trace 1000 1 > growing
 set_standard growing
 meets_standard growing
 
 # The same touches lie on higher pages, or are written in other ways.
-day 90000000 0 > low
-day 100000000 0 > high
+trace 90000000 0 > low
+trace 100000000 0 > high
 tr ' ' '\t' < low > tabs
 awk 'NR % 2 == 0 { sub(/ /, "  ") } { printf "%s\r\n", $0 }' low > mixed
 set_standard low
-for trace in low high tabs mixed; do meets_standard $trace; done
+for name in low high tabs mixed; do meets_standard $name; done

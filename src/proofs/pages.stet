@@ -18,6 +18,24 @@ spec fn Cells.has_walked(
   }
 }
 
+// What holds of a walk that began at `from`, once it has come to `at`.
+spec fn Pages.has_come_to(
+  self,
+  before: Pages,
+  from: Int,
+  at: Int,
+  spared: Range?,
+  spares_slow: Bool,
+) -> Bool {
+  (spared is not some(left) or (spares_slow and left.first >= from and left.last < at))
+    and (every i in 0..@total { @cells.has_walked(before.cells, i, from, at, spared) })
+    and if spares_slow {
+      @slow == before.slow
+    } else {
+      before.cells.counts_use(from, at, before.slow - @slow, before.reuses, @reuses)
+    }
+}
+
 proof fn none_are_counted(pages: [Page]) {
   require every page in pages { page == just_used() }
   claim count_slow(pages) == 0 and every age in 0..=max_age { count_idle(pages, age) == 0 }

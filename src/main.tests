@@ -714,6 +714,29 @@ test "an empty --only is refused" with scenarios {
   })
 }
 
+const second_only = "--only: can only be given once (see --help)"
+
+test "a second --only is refused, even with the same text" with scenarios {
+  with_tool(() => {
+    options = each(
+      "--budget 100 --fault-limit 100 --only batch --only web",
+      "--fault-limit 100 --decisions --only web --only web",
+    )
+
+    expect run_command(options, input: "0 start web 10\n0 start batch 10\n3600 stop web\n")
+      == refusal(2, second_only)
+  })
+}
+
+test "of any other option that's repeated, the last counts" with scenarios {
+  with_tool(() => {
+    earlier = "--fault-limit 9 --period 5s --window 5s --budget 9 --slot 5s --tolerance 9"
+    options = "{small_options} --budget 0 --slot 10s --tolerance 50"
+    expect run_command("trace {earlier} {options}")
+      == CommandResult { stdout: run_command("trace {options}").stdout }
+  })
+}
+
 test "damage to a container that isn't chosen still gets no report" with scenarios {
   with_tool(() => {
     options = "--fault-limit 100 {each("", "--budget 5")} --only {each("web", "cache")}"

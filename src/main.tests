@@ -728,6 +728,30 @@ test "a second --only is refused, even with the same text" with scenarios {
   })
 }
 
+// One --only, and how many of the other arguments come before it.
+data Only { is_web: Bool, is_joined: Bool, place: u8 }
+type Onlys = List<Only> where 1 <= it.size <= 4
+
+test "no --only is ever dropped, however and wherever it's written" (onlys: Onlys) with scenarios {
+  others: List<Text> = ["trace", small_options, each("", "--decisions", "--budget 1")]
+  var arguments = copy others
+  for only in onlys {
+    text = if only.is_web { "web" } else { "job" }
+    written = if only.is_joined { "--only={text}" } else { "--only {text}" }
+    arguments.insert(only.place % (arguments.size + 1), written)
+  }
+
+  with_tool(() => {
+    result = run_command(arguments.join(" "))
+    if onlys.size > 1 {
+      expect result == refusal(2, second_only)
+    } else {
+      alone = "{others.join(" ")} --only {if onlys[0].is_web { "web" } else { "job" }}"
+      expect result == CommandResult { stdout: run_command(alone).stdout }
+    }
+  })
+}
+
 test "of any other option that's repeated, the last counts" with scenarios {
   with_tool(() => {
     earlier = "--fault-limit 9 --period 5s --window 5s --budget 9 --slot 5s --tolerance 9"

@@ -49,4 +49,5 @@
 - A container that stops at the very second a slot begins has that slot, and one that runs for no time has one slot.
 - A short container's lines move the trace's clock like any others. So if one is the trace's last, the containers that are still running last until then, and have the slots for that time.
 - `Best:` writes its limit without commas, so that it can be given as an option. The other numbers have them.
-- `--only` takes one text, which isn't trimmed or split at commas. One that no name could begin with, such as a space, just matches nothing. If it's given twice, the last one counts.
+- `--only` takes one text, which isn't trimmed or split at commas. One that no name could begin with, such as a space, just matches nothing.
+- If any option but `--only` is given twice, the last one counts.

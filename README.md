@@ -24,7 +24,7 @@ Containers that went over the limit of 100 in 30m: 1 of 3
 | `--period 2m` | The time between scans, in whole seconds |
 | `--window 30m` | How far back each decision looks. A multiple of the period |
 | `--decisions` | In place of the report, print a tab-separated line for each scan that changed a threshold or moved pages. Times and thresholds are in seconds, and the rest in pages |
-| `--only TEXT` | Replay just the containers whose names begin with TEXT, which can't be empty |
+| `--only TEXT` | Replay just the containers whose names begin with TEXT, which can't be empty. A second `--only` is refused, even with the same text |
 | `--budget N` | In place of the report, compare settings against a budget of N real faults for each container in each slot. Not with `--decisions` |
 | `--slot 30m` | With `--budget`, the length of a slot. A multiple of the period |
 | `--tolerance 2` | With `--budget`, how many slots may be over it, as a percentage of the slots of containers that aren't short, rounded down. A whole number from 0 to 100 |

@@ -22,7 +22,7 @@ data Options {
   budget: Size?,  // compare lists of limits and windows, as in 30m,1h, against N faults in a slot
   slot: Span?,  // with --budget, the time over which faults are counted (30m by default)
   tolerance: Percent?,  // with --budget, the percentage of slots that may be over, 2 by default
-  only: Prefix?,  // replay just the containers whose names begin with TEXT
+  only: AtMostOnePrefix,  // replay just the containers whose names begin with TEXT
   decisions: Bool,  // list the decisions as tab-separated lines, in place of the report
 }
   where budget is none or not decisions, "--budget can't be used with --decisions",
@@ -32,6 +32,9 @@ data Options {
     "--slot must be a multiple of --period"
 
 type Prefix = Text where not it.is_empty(), "can't be empty"
+
+// With a single value, a second --only would silently replace the first.
+type AtMostOnePrefix = List<Prefix> where it.size <= 1, "can only be given once"
 
 const default_slot = 30m
 const default_tolerance = 2
@@ -58,12 +61,17 @@ fn read_command_line() -> (Options, Policies) {
   (options, policies)
 }
 
+// cli says that any list can be repeated, but --only is only a list so that a repeat is refused.
+fn help_text(lines: [LogLine]) -> Text {
+  lines.map(line => "{line}\n").join("").replace(" (can be repeated)", "")
+}
+
 type LostOutput { reason: io.Error }
 
 fn LostOutput.report(self) -> u8 { io.report(3, "coldtune: output was lost: {@reason}") }
 
 fn replay_trace(take trace: Input, policies: Policies, options: Options) -> List<Outcome> {
-  var state = Replay.new(policies, options.decisions, options.only else "")
+  var state = Replay.new(policies, options.decisions, options.only.first() else "")
   while trace.next(state.names) is some(pieces) {
     var lines = ""
     state.add(pieces, (name, decision) => {
@@ -93,7 +101,7 @@ fn run(options: Options, policies: Policies) {
   outcomes = replay_trace(trace, policies, options)
   if options.decisions { return }
 
-  if options.only is not none and outcomes[0].containers.is_empty() {
+  if not options.only.is_empty() and outcomes[0].containers.is_empty() {
     print(report.no_match)
   } else if options.chosen_budget() is some(budget) {
     print(report.comparison(outcomes, budget))
@@ -113,7 +121,7 @@ fn main() -> u8 {
 
   (options, policies) = read_command_line() catch e {
     if e.reason is not :help { return cli.report(e) }
-    print(e.help.map(line => "{line}\n").join("")) catch lost { return lost.report() }
+    print(help_text(e.help)) catch lost { return lost.report() }
     return 0
   }
 

@@ -74,6 +74,7 @@ test "the help" with scenarios {
     expect result.exit_code == 0 and result.stderr == ""
     expect result.stdout.starts_with("usage: coldtune [options] [TRACE]\nReplays a trace")
     expect result.stdout.contains("\n  --only TEXT      replay just the containers whose names")
+    expect not result.stdout.contains("repeat")
     expect result.stdout.ends_with(" in place of the report\n  -h, --help\n")
   })
 }

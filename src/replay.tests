@@ -84,3 +84,25 @@ test "containers that aren't chosen take no memory for their pages" {
 
   expect outcome == replay(["0 start a 2", "30 stop a"])
 }
+
+fn settings(count: Size) -> Policies {
+  List.filled_by(count, fault_limit => Policy { ..strict, fault_limit })
+}
+
+// Replays the containers that begin with a, unless that takes more than `memory` bytes.
+fn replay_within(memory: Size, batches: [Text], policies: Policies) -> List<Outcome> {
+  tasks.isolated(limits: tasks.Limits { memory }, () => {
+    var state = Replay.new(policies, lists_decisions: false, only: "a")
+    for batch in batches {
+      state.add([Piece.parse(batch, state.names)], (_, _) => {})
+    }
+
+    state.finish()
+  })
+}
+
+test "stopped jobs that aren't chosen take no more memory with 32 settings than with one" {
+  jobs = List.filled_by(5000, i => "{i} start job{i} 1\n{i} stop job{i}\n").join("")
+  outcomes = replay_within(4 << 20, ["0 start a 2\n0 stop a\n{jobs}"], settings(each(1, 32)))
+  expect outcomes.all(outcome => outcome.containers.map(each => each.name) == ["a"])
+}

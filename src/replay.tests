@@ -1,3 +1,5 @@
+import random
+import sim
 import tasks
 import ./damage { Problem }
 
@@ -105,4 +107,37 @@ test "stopped jobs that aren't chosen take no more memory with 32 settings than 
   jobs = List.filled_by(5000, i => "{i} start job{i} 1\n{i} stop job{i}\n").join("")
   outcomes = replay_within(4 << 20, ["0 start a 2\n0 stop a\n{jobs}"], settings(each(1, 32)))
   expect outcomes.all(outcome => outcome.containers.map(each => each.name) == ["a"])
+}
+
+// The lowest limit that the replay fits in, to within a fifth.
+fn memory_needed(batches: [Text], policies: Policies) -> Size {
+  var memory: Size = 64 << 10
+  loop {
+    _ = replay_within(memory, batches, policies) catch tasks.StopReport(report) {
+      expect report.reason is :memory
+      memory += memory / 5
+      continue
+    }
+
+    return memory
+  }
+}
+
+test "other containers cost the same with any number of settings, however they come and go" (
+  seed: u32,
+) {
+  sim.allow_panics(100)  // for the limits that are too low
+  var rng = random.new(seed), lines = List<Text>()
+  (lifetime, stopping) = (rng.below(1 << rng.below(11)), [0.5, 1.0][rng.below(2)])
+  for time in 0..1000 {
+    lines.push("{time} start job{time} {1 + rng.below(1 << 33)}\n{time} touch job{time} 0\n")
+    if time >= lifetime and rng.chance(stopping) {
+      lines.push("{time} stop job{time - lifetime}\n")
+    }
+  }
+
+  batches = lines.chunks(100 << rng.below(6)).map(batch => batch.join(""))
+  with_one = memory_needed(batches, settings(1))
+  count = 2 + rng.below(31)
+  expect replay_within(with_one + (32 << 10), batches, settings(count)).size == count
 }

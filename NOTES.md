@@ -18,7 +18,7 @@
 12. Every fault counts in exactly one slot, the one of its touch.
 13. The best setting meets the budget, and none that meets it saves more.
 14. With `--only`, a chosen container's numbers and decisions are just what they are without it.
-15. No other container counts in any total or slot, or takes memory for its pages.
+15. No other container counts in any total or slot, or takes memory for its pages. It costs no more with many settings than with one.
 16. A short container never raises the number of slots that may be over.
 17. A range that's repeated within a period costs little more than reading it, wherever its pages lie, however it's written, and whether or not it causes faults.
 

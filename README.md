@@ -74,7 +74,7 @@ Containers that went over the limit of 100 in 30m: 0 of 1
 
 The clock is still the whole trace's, from its first event to its last, whoever's they are. So a chosen container's numbers and decisions are just what they are without `--only`, and `Saved:` averages over all that time. If none is chosen, it prints `No container matches.`, or with `--decisions` just the header, and exits with 0.
 
-The other containers aren't replayed, and take no memory for their pages. **Their lines are still checked for damage,** so a trace that's refused without `--only` is refused with it. That takes up to about 1 KB for each of them while it runs, or 16 KB with 32 settings. On the busy day that's described below, choosing 11 of the 200 containers took 40% of the time and half the memory. With 32 settings, it took a tenth of each.
+The other containers aren't replayed, and take no memory for their pages. **Their lines are still checked for damage,** so a trace that's refused without `--only` is refused with it. That takes up to about 1 KB for each of them, with any number of settings, until the batch that has its stop is done. On the busy day that's described below, choosing 11 of the 200 containers took 40% of the time and half the memory. With 32 settings, it took a tenth of each.
 
 ## Traces
 A line is a time in whole seconds, which never goes back, then an action and a container's name. Pages are 4 KiB, and are numbered from 0 in each container. Blank lines and lines that begin with `#` are skipped.
@@ -128,7 +128,7 @@ Only tested:
 - A scan happens at each multiple of the period. Skipping the end of a long silence changes nothing.
 - The report shows each container's summary, and its averages, shares and totals are right.
 - Each setting's containers get just what a replay with that setting alone gives, with a budget or without. That's tried on generated traces, and with 32 settings on an hour of the busy day.
-- With `--only`, each chosen container gets just the numbers and decisions that it gets among all, and no other has decisions or takes memory for its pages. Damage is refused at the same line, whoever's it is. The text that's given is the one that's compared.
+- With `--only`, each chosen container gets just the numbers and decisions that it gets among all, and no other has decisions or takes memory for its pages or for each setting. Damage is refused at the same line, whoever's it is. The text that's given is the one that's compared.
 - The lists are read and paired in order, wrong ones are refused, and the comparison shows each setting's numbers and names the one that was chosen.
 - A damaged trace is refused at the right line, and nothing past it is replayed. A sound one isn't refused.
 - Repeated ranges cost little. That's tried on drawn pages, spellings and batches, with faults and without, and through the built program on two hours, or with `slow/repeats.sh` on whole days.

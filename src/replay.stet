@@ -7,7 +7,7 @@
 // damage, and nothing else: each has its own track for each name.
 //
 // It can also replay just some of the names. The others' lines still move the clock and are checked
-// for damage, but their tracks stay empty.
+// for damage, but they have no tracks.
 import parallel
 import ./container { Summary }
 import ./damage { BadLine }
@@ -29,11 +29,13 @@ pub type Replay {
   line_count: Size = 0,
   pub readonly names: Names = Names.new(),  // of the running containers
   totals: List<PageCount?> = [],            // for each of those names, its container's size
-  tracks: List<Track> = [],                 // for each name, one for each policy in turn
+  tracks: List<List<Track>> = [],           // for each name, one for each policy if it's chosen
   stopped: List<List<Stopped>>,             // for each policy
 }
   // It only ever holds containers that were chosen.
-  claim every track in @tracks { track.has_only(@only.bytes) }
+  claim every list in @tracks {
+    every track in list { track.has_only(@only.bytes) }
+  }
   claim every list in @stopped {
     every each in list { each.summary.name.bytes.starts_with(@only.bytes) }
   }
@@ -56,9 +58,6 @@ pub fn Replay.new(policies: Policies, lists_decisions: Bool, only: Str = "") -> 
   Replay { policies, lists_decisions, only, stopped: List.filled(policies.size, []) }
 }
 
-// Where a name's track for the first policy is. Those for the others follow it.
-fn Replay.first_track(self, name_number: Size) -> Size { name_number * @policies.size }
-
 // Replays the next pieces, which must have been parsed with `names` as it is now. If it lists
 // decisions, it passes `decided` each that falls due and its container's name, in order of time and
 // then of the containers' starts.
@@ -67,7 +66,7 @@ pub fn Replay.add<E>(edit self, take pieces: List<Piece>, decided: fn(Str, Decis
   unreadable = @admit(edit pieces)
   while @totals.size < @names.size() {
     @totals.push(none)
-    for policy in @policies { @tracks.push(Track.new(policy, @lists_decisions)) }
+    @tracks.push([])
   }
 
   // The pieces now end before any damage that `admit` found, so a misfit comes first.
@@ -76,11 +75,16 @@ pub fn Replay.add<E>(edit self, take pieces: List<Piece>, decided: fn(Str, Decis
 
   end_line = damage?.number else @line_count + 1
   (names, sound) = (@names, Sound { batch: pieces, lines_before, end_line, end: @now })
-  (tracks_per_name, only) = (@policies.size, @only)
-  @tracks.parallel_each((place, edit track) => {
-    number = place / tracks_per_name
+  (policies, lists_decisions, only) = (@policies, @lists_decisions, @only)
+  @tracks.parallel_each((number, edit tracks) => {
     name = names.at(number)
-    if name.starts_with(only) { track.replay(name, number, sound) }
+    if name.starts_with(only) {
+      if tracks.is_empty() {
+        tracks = policies.map(policy => Track.new(policy, lists_decisions))
+      }
+
+      tracks.parallel_each((_, edit track) => track.replay(name, number, sound))
+    }
   })
 
   @list_decisions(decided)
@@ -134,12 +138,14 @@ fn Replay.check(edit self, pieces: [Piece], lines_before: Size) -> BadLine? {
 
 fn Replay.list_decisions<E>(edit self, decided: fn(Str, Decision) fails E) {
   var due = List<(Seconds, Size, Size, Decision)>()
-  for number, edit track in @tracks {
-    for each in track.decisions {
-      due.push((each.decision.time, each.order, number, each.decision))
-    }
+  for number, edit tracks in @tracks {
+    for edit track in tracks {
+      for each in track.decisions {
+        due.push((each.decision.time, each.order, number, each.decision))
+      }
 
-    track.decisions.clear()
+      track.decisions.clear()
+    }
   }
 
   due.sort_by(((time, order, _, _)) => (time, order))
@@ -150,15 +156,12 @@ fn Replay.list_decisions<E>(edit self, decided: fn(Str, Decision) fails E) {
 
 fn Replay.drop_stopped(edit self) {
   for number in reverse 0..@names.size() {
-    first = @first_track(number)
-    for i, edit stopped in @stopped {
-      edit track = @tracks[first + i]
-      if not track.stopped.is_empty() { stopped.append(track.stopped.take()) }
+    for i, edit track in @tracks[number] {
+      if not track.stopped.is_empty() { @stopped[i].append(track.stopped.take()) }
     }
 
     if @totals[number] is none {
-      // Going backward keeps the last name's tracks in order, as they take these places.
-      for i in reverse 0..@policies.size { @tracks.swap_remove(first + i) }
+      @tracks.swap_remove(number)
       @totals.swap_remove(number)
       @names.swap_remove(number)
     }
@@ -173,7 +176,10 @@ pub fn Replay.finish(take self) -> List<Outcome> {
     every summary in outcome.containers { summary.name.bytes.starts_with((old @only).bytes) }
   }
 
-  for edit track in @tracks { track.stop(@now) }
+  for edit tracks in @tracks {
+    for edit track in tracks { track.stop(@now) }
+  }
+
   for edit total in @totals { total = none }
   @drop_stopped()
 

@@ -210,6 +210,9 @@ inline fn Pages.walk(edit self, range: Range, spares_slow: Bool) -> Range? {
   spared
 }
 
+// Starts to load one page's age.
+pub inline fn Pages.prefetch_page(self, page: Size) { @cells.prefetch(page) }
+
 // Starts to load the pages' ages. Returns false if the container doesn't have one of them.
 pub fn Pages.prefetch(self, wanted: [PageUse]) -> Bool {
   for use in wanted {

@@ -96,7 +96,7 @@ fn Sieve.count_faults(edit self, edit pages: Pages, touches: [Touch]) {
       and every t, faults in @faults { faults == faults_of(touches, t, old pages) }
   }
 
-  @sort_spans(touches, pages.total)
+  @sort_spans(touches, pages)
   @join_spans(edit pages)
   count = @sift(touches)
   singles = @singles[..count]
@@ -153,13 +153,16 @@ inline fn use_in_order(
 }
 
 // Leaves the touches' ranges in `sorted`, in order of their first pages.
-simd fn Sieve.sort_spans(edit self, touches: [Touch], total: Size) {
+simd fn Sieve.sort_spans(edit self, touches: [Touch], pages: Pages) {
   claim if succeeds { lists_ranges(@sorted, touches) and is_in_order(@sorted) }
 
-  list_spans(touches, total, edit @spans)
+  list_spans(touches, pages.total, edit @spans)
+
+  // Their ages can load while they're sorted.
+  for span in @spans { pages.prefetch_page(span.first) }
   @sorted.clear()
   @sorted.extend(@spans)
-  if @spans.size > width or total > (1 << 32) / width {
+  if @spans.size > width or pages.total > (1 << 32) / width {
     @sorted.sort_by_int(span => span.first)
   } else {
     sort_few(@spans, edit @sorted)

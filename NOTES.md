@@ -1,8 +1,5 @@
 # Notes
 
-## Open question
-- **Should `--only` overlook damage in other containers' lines?** Its ticket says that they're passed over, but rule 7 says that a damaged trace never gets a report, and the rule wins. So they aren't replayed, but they're still checked, and a damaged one is refused just as it is without `--only`, even if no container is chosen. Overlooking them would save some time, but their times set the clock, and a line whose name is damaged may be a chosen container's.
-
 ## Rules that must always hold
 1. The chosen threshold is the lowest that would have met the fault limit over the preceding window.
 2. If no threshold would have met the limit, nothing moves.
@@ -44,6 +41,7 @@
 - `--decisions` prints as it goes, a batch of lines at a time, so a damaged trace leaves the earlier decisions in the output, and exits with 1.
 - Output is what goes to standard output, and a closed pipe loses it too. A message that's lost on standard error doesn't change the exit code.
 - A limit that's given alone isn't a list, so it may have leading zeros, even with `--budget`. In a list, a sign doesn't excuse them: `+05` is refused.
+- A comma in a list always parts two items, so `1,500` is the limits 1 and 500.
 - An item of a list is otherwise read as it would be alone, and it's a repeat if it has the same value as another, however they're written.
 - The default slot has to be a multiple of the period too, but only with `--budget`.
 - A container that stops at the very second a slot begins has that slot, and one that runs for no time has one slot.

@@ -91,6 +91,8 @@ A container has from 1 to 2^33 pages (8,589,934,592, or 32 TiB), and a start of 
 ## How it decides
 Each page has a one-byte age: the number of whole periods that it has sat idle, up to 255. Each scan adds the ages of the pages that were used again to the container's histogram. A threshold would have caused one fault for each of those at or above it, so the histogram for the last window gives the lowest threshold that would have met the limit. Pages that are at least that old move to the slow tier, and stay there until they're used, which is a fault. Nothing moves if no threshold would have met the limit, or until the container has run for a whole window.
 
+A threshold stops at 255 periods, which is 8h30m by default. So a container whose pages come back after longer than that may get no threshold, and then nothing of it moves. The remedy is a longer `--period`.
+
 ## How it's made fast
 - The trace is read a few megabytes at a time. All the cores parse a batch, check it for damage, and then share out its containers.
 - Neighboring pages that are equally old share the byte for their age. Memory that's too varied for that has a byte for each page, and takes 1.4 bytes a page in all.

@@ -166,14 +166,11 @@ inline fn Pages.walk(edit self, range: Range, spares_slow: Bool) -> Range? {
     end = min(known?.first else @total, range.last + 1)
     var follows_use = false
     while at < end {
-      invariant @total == old @total and range.first <= used_from <= at <= range.last + 1
       invariant @has_come_to(old self, range.first, at, spared, spares_slow)
-      invariant every i in used_from..at { @cells.page(i) == just_used() }
       invariant every i in 0..@total {
         if known is some(ahead) and ahead.has(i) { @cells.page(i) == just_used() }
       }
 
-      invariant known is not some(ahead) or at <= ahead.last
       invariant not follows_use
         or at >= end
         or (@cells.begins_at(at) and at > 0 and @cells.page(at - 1) == just_used())

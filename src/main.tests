@@ -1,4 +1,5 @@
-// These tests run the real main on a simulated machine.
+// These tests run the real main on a simulated machine. So do those in command/, which are grouped
+// by subject and share the helpers here.
 import server/scenarios { CommandResult, run_command, start_command, write_file }
 
 // Worked by hand, with scans every 10s, a window of 20s and no faults allowed:
@@ -15,7 +16,7 @@ const small_trace = """
   45 stop web
   """
 
-const small_options = "--period 10s --window 20s --fault-limit 0"
+pub const small_options = "--period 10s --window 20s --fault-limit 0"
 
 const small_report = """
   container    memory  threshold  slow at end  mean saved  share  faults  worst window
@@ -28,11 +29,14 @@ const small_report = """
 
   """
 
-fn with_tool(scene: fn()) {
+pub const web_within_db =
+  "0 start db 100\n100 start web 256\n130 touch web 0-63\n400 touch db 0-99\n"
+
+pub fn with_tool(scene: fn()) {
   scenarios.run(main, autostart: false, files: [("trace", small_trace)], scene)
 }
 
-fn refusal(exit_code: u8, message: Str) -> CommandResult {
+pub fn refusal(exit_code: u8, message: Str) -> CommandResult {
   CommandResult { exit_code, stderr: "coldtune: {message}\n" }
 }
 
@@ -68,17 +72,6 @@ test "output that can't be written isn't a success" with scenarios {
   })
 }
 
-test "the help" with scenarios {
-  with_tool(() => {
-    result = run_command(each("--help", "-h"))
-    expect result.exit_code == 0 and result.stderr == ""
-    expect result.stdout.starts_with("usage: coldtune [options] [TRACE]\nReplays a trace")
-    expect result.stdout.contains("\n  --only TEXT      replay just the containers whose names")
-    expect not result.stdout.contains("repeat")
-    expect result.stdout.ends_with(" in place of the report\n  -h, --help\n")
-  })
-}
-
 test "help that can't be written isn't a success either" with scenarios {
   with_tool(() => {
     process = start_command(each("--help", "-h"))
@@ -93,108 +86,6 @@ test "a trace with no containers, or with no time" with scenarios {
     expect run_command(small_options) == CommandResult { stdout: "The trace has no containers.\n" }
     expect run_command(small_options, input: "7 start a 1").stdout
       .contains("Saved: - of - (-), on average over 0s")
-  })
-}
-
-test "a damaged trace gets a line number and no report" with scenarios {
-  with_tool(() => {
-    expect run_command(small_options, input: "# x\n0 start a 2\n\n1 touch a 2\n")
-      == refusal(1, "line 4: there's no page 2: the container's last is 1")
-    expect run_command(small_options, input: "0 start a 2\n1 tou")
-      == refusal(1, "line 2: expected start, touch or stop after the time")
-    expect run_command(small_options, input: "0 stop a") == refusal(1, "line 1: a isn't running")
-    expect run_command(small_options, input: "0 start a 2\n0 start a 2")
-      == refusal(1, "line 2: a is already running")
-    expect run_command(small_options, input: "5 start a 2\n4 stop a")
-      == refusal(1, "line 2: the time is before the previous event's, which was 5")
-    expect run_command(small_options, input: "\n0 start a 2\n1 touch a 1-0\n#{" ".repeat(80)}")
-      == refusal(1, "line 3: a range of pages ends before it begins")
-    expect run_command(small_options, input: "0 start a 2\r")
-      == refusal(1, "line 1: expected a number of pages, from 1 to 2^33")
-  })
-}
-
-test "the decisions before a damaged line are still listed" with scenarios {
-  with_tool(() => {
-    expect run_command("--decisions {small_options}", input: "0 start a 2\n20 stop b\n60 stop a\n")
-      == CommandResult {
-        ..refusal(1, "line 2: b isn't running"),
-        stdout: "{report.decisions_header}20\ta\t10\t2\t0\t2\n",
-      }
-  })
-}
-
-test "damage is refused ahead of a later container, however large that is" with scenarios {
-  with_tool(() => {
-    pages = each(1 << 33, 1 << 48)
-    expect run_command(small_options, input: "0 start a 1\n0 stop b\n0 start c {pages}\n")
-      == refusal(1, "line 2: b isn't running")
-  })
-}
-
-const bad_size = "expected a number of pages, from 1 to 2^33"
-
-test "a container that's too large is refused, as one of no pages is" with scenarios {
-  with_tool(() => {
-    pages = each("8796093022208", "68719476736", "8589934593", "9".repeat(30), "0")
-    expect run_command("--fault-limit 100", input: "0 start web 1000\n60 start db {pages}\n")
-      == refusal(1, "line 2: {bad_size}")
-    expect run_command("--fault-limit 100", input: "0 start db {pages}\n3600 stop db\n")
-      == refusal(1, "line 1: {bad_size}")
-
-    after_damage = "0 start web 10\n5 touch web 10\n9 start db {pages}\n"
-    expect run_command("--fault-limit 100", input: after_damage)
-      == refusal(1, "line 2: there's no page 10: the container's last is 9")
-
-    after_decision = "0 start web 10\n50 touch web 0\n200 start db {pages}\n400 stop web\n"
-    options = "--fault-limit 0 --period 20s --window 40s --decisions"
-    expect run_command(options, input: after_decision) == CommandResult {
-      ..refusal(1, "line 3: {bad_size}"),
-      stdout: "{report.decisions_header}40\tweb\t20\t10\t0\t10\n",
-    }
-  })
-}
-
-test "a missing file or a folder gets no header" with scenarios {
-  with_tool(() => {
-    write_file("traces/day.trace", "0 start web 10\n")
-    expect run_command("nosuch.trace --fault-limit 100 --decisions")
-      == refusal(2, "\"nosuch.trace\": no such file or folder")
-    expect run_command("traces --fault-limit 100 --decisions")
-      == refusal(2, "\"traces\": it's a folder")
-  })
-}
-
-test "a trace that's empty, or damaged from its first line, gets the header" with scenarios {
-  with_tool(() => {
-    (text, outcome) = each(
-      ("", CommandResult {}),
-      ("0 stop a\n", refusal(1, "line 1: a isn't running")),
-      ("0 start a 0\n", refusal(1, "line 1: {bad_size}")),
-    )
-
-    write_file("other", text)
-    expected = CommandResult { ..outcome, stdout: report.decisions_header }
-    expect run_command("other --fault-limit 100 --decisions") == expected
-    expect run_command("--fault-limit 100 --decisions", input: text) == expected
-  })
-}
-
-test "a wrong command line" with scenarios {
-  with_tool(() => {
-    expect run_command("x {small_options}") == refusal(2, "\"x\": no such file or folder")
-    for (arguments, message) in [
-      ("", "--fault-limit"),
-      ("--fault-limit -1", "--fault-limit"),
-      ("--fault-limit 1 --period 0s", "whole number of seconds"),
-      ("--fault-limit 1 --period 1500ms", "whole number of seconds"),
-      ("--fault-limit 1 --window 0s", "whole number of seconds"),
-      ("--fault-limit 1 --window 1m", "multiple of --period"),
-      ("--fault-limit 1 --window 5m", "multiple of --period"),
-    ] {
-      result = run_command("trace {arguments}")
-      expect result.exit_code == 2 and result.stdout == "" and result.stderr.contains(message)
-    }
   })
 }
 
@@ -400,29 +291,6 @@ test "a budget for a trace with no containers, or with no time" with scenarios {
   })
 }
 
-test "a wrong budget, slot or tolerance" with scenarios {
-  with_tool(() => {
-    for (arguments, message) in [
-      ("--budget -1", "--budget must be at least 0, and not too large"),
-      ("--budget 1 --decisions", "--budget can't be used with --decisions"),
-      ("--slot 30m", "--slot needs --budget"),
-      ("--tolerance 2", "--tolerance needs --budget"),
-      ("--budget 1 --slot 0s", "--slot: must be a whole number of seconds, and at least 1s"),
-      ("--budget 1 --slot 1m", "--slot must be a multiple of --period"),
-      ("--budget 1 --period 7m --window 14m", "--slot must be a multiple of --period"),
-      ("--budget 1 --tolerance -1", "--tolerance must be 0 to 100"),
-      ("--budget 1 --tolerance 101", "--tolerance must be 0 to 100"),
-      ("--budget 1 --tolerance 2.5", "--tolerance has to be an integer"),
-    ] {
-      expect run_command("trace --fault-limit 1 {arguments}")
-        == refusal(2, "{message} (see --help)")
-    }
-
-    // The default slot only has to suit the period if there's a budget.
-    expect run_command("trace --fault-limit 1 --period 7m --window 14m").exit_code == 0
-  })
-}
-
 // web is used every ten minutes, and cron every hour.
 fn hourly_trace() -> Text {
   var trace = "0 start web 262144\n0 start cron 131072\n"
@@ -503,62 +371,6 @@ test "of two settings that save the same, the best has fewer faults" with scenar
   })
 }
 
-test "a damaged trace gets no comparison" with scenarios {
-  with_tool(() => {
-    input = "0 start a 10\n7200 touch a 0-9\n7300 touch a 10\n"
-    expect run_command("--budget 5 --fault-limit 0,100 --window 30m,1h", input)
-      == refusal(1, "line 3: there's no page 10: the container's last is 9")
-  })
-}
-
-fn numbers_up_to(last: Int) -> Text { List.filled_by(last, i => "{i + 1}").join(",") }
-
-test "a wrong list" with scenarios {
-  too_many = "--fault-limit and --window make more than 32 settings"
-  leading_zero = "--fault-limit lists a number with a leading zero: write 1000, and not 1,000"
-  no_window = "--window has to be a length of time, such as 250ms, 30s or 1h30m"
-  with_tool(() => {
-    for (arguments, message) in [
-      ("--fault-limit {numbers_up_to(33)}", too_many),
-      ("--fault-limit {numbers_up_to(11)} --window 2m,4m,6m", too_many),
-      ("--fault-limit 1,000", leading_zero),
-      ("--fault-limit 01,2", leading_zero),
-      ("--fault-limit 1,+05", leading_zero),
-      ("--fault-limit 1,", "--fault-limit has to be an integer"),
-      ("--fault-limit 1,,2", "--fault-limit has to be an integer"),
-      ("--fault-limit 1,x", "--fault-limit has to be an integer"),
-      ("--fault-limit 1,-2", "--fault-limit must be at least 0, and not too large"),
-      ("--fault-limit 1,2,+1", "--fault-limit lists the same limit twice"),
-      ("--fault-limit 1 --window ,1h", no_window),
-      ("--fault-limit 1 --window 1h,30", no_window),
-      (
-        "--fault-limit 1 --window 1h,0s",
-        "--window: must be a whole number of seconds, and at least 1s",
-      ),
-      ("--fault-limit 1 --window 1h,5m", "--window must be a multiple of --period"),
-      ("--fault-limit 1 --window 60m,30m,1h", "--window lists the same window twice"),
-    ] {
-      expect run_command("trace --budget 500 {arguments}") == refusal(2, "{message} (see --help)")
-    }
-
-    expect run_command("trace --fault-limit 0,1")
-      == refusal(2, "--fault-limit can only be a list with --budget (see --help)")
-    expect run_command("trace --fault-limit 0 --window 30m,1h")
-      == refusal(2, "--window can only be a list with --budget (see --help)")
-  })
-}
-
-test "32 settings are allowed, and so are a single limit's leading zeros" with scenarios {
-  with_tool(() => {
-    most = run_command("trace --budget 0 --fault-limit {numbers_up_to(16)} --window 2m,4m")
-    expect most.exit_code == 0 and most.stdout.count(" yes\n") == 32
-
-    options = "trace {each("", "--budget 0")} --fault-limit"
-    expect run_command("{options} 007")
-      == CommandResult { stdout: run_command("{options} 7").stdout }
-  })
-}
-
 test "--only chooses the names that begin with exactly its text" with scenarios {
   trace = """
     0 start web-1 1024
@@ -593,8 +405,6 @@ test "--only chooses the names that begin with exactly its text" with scenarios 
     expect run_command(options, input: trace) == CommandResult { stdout: expected }
   })
 }
-
-const web_within_db = "0 start db 100\n100 start web 256\n130 touch web 0-63\n400 touch db 0-99\n"
 
 test "with --only, the clock is still the whole trace's" with scenarios {
   expected = """
@@ -705,67 +515,5 @@ test "the text of --only is no pattern or list, and isn't trimmed" with scenario
       == CommandResult { stdout: "No container matches.\n" }
     expect run_command("{small_options} --only é*", input: "0 start é*1 1\n0 start é1 1\n")
       == CommandResult { stdout: run_command(small_options, input: "0 start é*1 1\n").stdout }
-  })
-}
-
-test "an empty --only is refused" with scenarios {
-  with_tool(() => {
-    expect run_command("--fault-limit 100 {each("--only ''", "--only=")}", input: web_within_db)
-      == refusal(2, "--only: can't be empty (see --help)")
-  })
-}
-
-const second_only = "--only: can only be given once (see --help)"
-
-test "a second --only is refused, even with the same text" with scenarios {
-  with_tool(() => {
-    options = each(
-      "--budget 100 --fault-limit 100 --only batch --only web",
-      "--fault-limit 100 --decisions --only web --only web",
-    )
-
-    expect run_command(options, input: "0 start web 10\n0 start batch 10\n3600 stop web\n")
-      == refusal(2, second_only)
-  })
-}
-
-// One --only, and how many of the other arguments come before it.
-data Only { is_web: Bool, is_joined: Bool, place: u8 }
-type Onlys = List<Only> where 1 <= it.size <= 4
-
-test "no --only is ever dropped, however and wherever it's written" (onlys: Onlys) with scenarios {
-  others: List<Text> = ["trace", small_options, each("", "--decisions", "--budget 1")]
-  var arguments = copy others
-  for only in onlys {
-    text = if only.is_web { "web" } else { "job" }
-    written = if only.is_joined { "--only={text}" } else { "--only {text}" }
-    arguments.insert(only.place % (arguments.size + 1), written)
-  }
-
-  with_tool(() => {
-    result = run_command(arguments.join(" "))
-    if onlys.size > 1 {
-      expect result == refusal(2, second_only)
-    } else {
-      alone = "{others.join(" ")} --only {if onlys[0].is_web { "web" } else { "job" }}"
-      expect result == CommandResult { stdout: run_command(alone).stdout }
-    }
-  })
-}
-
-test "of any other option that's repeated, the last counts" with scenarios {
-  with_tool(() => {
-    earlier = "--fault-limit 9 --period 5s --window 5s --budget 9 --slot 5s --tolerance 9"
-    options = "{small_options} --budget 0 --slot 10s --tolerance 50"
-    expect run_command("trace {earlier} {options}")
-      == CommandResult { stdout: run_command("trace {options}").stdout }
-  })
-}
-
-test "damage to a container that isn't chosen still gets no report" with scenarios {
-  with_tool(() => {
-    options = "--fault-limit 100 {each("", "--budget 5")} --only {each("web", "cache")}"
-    expect run_command(options, input: web_within_db + "500 touch db 100\n")
-      == refusal(1, "line 5: there's no page 100: the container's last is 99")
   })
 }

@@ -63,6 +63,78 @@ test "the decisions" with scenarios {
   })
 }
 
+test "pages that come back after 255 periods leave no threshold for a window" with scenarios {
+  expected = """
+    time\tcontainer\tthreshold\tmoved\tfast\tslow
+    5\tdb\t1\t100\t0\t100
+    301\tdb\tnone\t0\t10\t90
+    306\tdb\t1\t10\t0\t100
+
+    """
+
+  with_tool(() => {
+    options = "--fault-limit 9 --period 1s --window 5s --decisions"
+    input = "0 start db 100\n300 touch db 0-9\n310 stop db\n"
+    expect run_command(options, input) == CommandResult { stdout: expected }
+  })
+}
+
+test "exactly as many faults as the limit still meets it" with scenarios {
+  expected = """
+    time\tcontainer\tthreshold\tmoved\tfast\tslow
+    20\tat\t10\t100\t0\t100
+    20\tpast\t10\t100\t0\t100
+    40\tpast\t30\t0\t6\t94
+    50\tat\t10\t5\t0\t100
+    60\tpast\t10\t6\t0\t100
+
+    """
+
+  with_tool(() => {
+    options = "--fault-limit 5 --period 10s --window 20s --decisions"
+    input = "0 start at 100\n0 start past 100\n35 touch at 0-4\n35 touch past 0-5\n70 stop at\n"
+    expect run_command(options, input) == CommandResult { stdout: expected }
+  })
+}
+
+test "a use at the very time of a scan comes after it" with scenarios {
+  expected = """
+    container   memory  threshold  slow at end  mean saved  share  faults  worst window
+    before     1.0 MiB        10s      1.0 MiB   448.0 KiB  43.7%       0             0
+    at         1.0 MiB        10s      1.0 MiB   384.0 KiB  37.5%      64            64
+
+    Saved: 832.0 KiB of 2.0 MiB (40.6%), on average over 40s
+    Faults: 64
+    Containers that went over the limit of 100 in 20s: 0 of 2
+
+    """
+
+  with_tool(() => {
+    options = "--fault-limit 100 --period 10s --window 20s"
+    input =
+      "0 start before 256\n0 start at 256\n19 touch before 0-63\n20 touch at 0-63\n40 stop at\n"
+    expect run_command(options, input) == CommandResult { stdout: expected }
+  })
+}
+
+test "a trace and its options can be written loosely" with scenarios {
+  expected = """
+    container   memory  threshold  slow at end  mean saved  share  faults  worst window
+    web        4.0 MiB        40m      3.6 MiB     1.9 MiB  46.7%     101           101
+
+    Saved: 1.9 MiB of 4.0 MiB (46.7%), on average over 1h
+    Faults: 101
+    Containers that went over the limit of 100 in 30m: 1 of 1
+
+    """
+
+  with_tool(() => {
+    options = "- --fault-limit 5 --window 1h --fault-limit 0100 --window 30m"
+    input = "\u{feff}# One server\r\n\r\n0 start web 1024\r\n  2400  touch\tweb 007 100-199 \r\n3600 stop web"
+    expect run_command(options, input) == CommandResult { stdout: expected }
+  })
+}
+
 test "output that can't be written isn't a success" with scenarios {
   with_tool(() => {
     options = each("", "--decisions", "--budget 1", "--only cache")

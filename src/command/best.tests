@@ -81,3 +81,22 @@ test "of two settings that save the same, the best has fewer faults" with scenar
       == CommandResult { stdout: expected }
   })
 }
+
+test "a comma always parts two limits" with scenarios {
+  expected = """
+    window  limit  mean saved  share  faults  worst slot  slots over  meets
+    30m         1     7.3 MiB  72.9%     200         100           0    yes
+    30m       500     7.5 MiB  74.7%     200         100           0    yes
+
+    Budget: 100 in 30m
+    Slots: 5, of which 0 may be over
+    Best: --fault-limit 500 --period 2m --window 30m
+
+    """
+
+  with_tool(() => {
+    options = "--budget 100 --fault-limit 1,500"
+    input = "0 start web 2560\n2400 touch web 0-99\n4800 touch web 0-99\n7200 stop web\n"
+    expect run_command(options, input) == CommandResult { stdout: expected }
+  })
+}

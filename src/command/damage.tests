@@ -33,6 +33,16 @@ test "the decisions before a damaged line are still listed" with scenarios {
   })
 }
 
+test "so are those before a time that goes back" with scenarios {
+  with_tool(() => {
+    input = "0 start web 10\n45 touch web 0\n44 stop web\n"
+    expect run_command("--decisions {small_options}", input) == CommandResult {
+      ..refusal(1, "line 3: the time is before the previous event's, which was 45"),
+      stdout: "{report.decisions_header}20\tweb\t10\t10\t0\t10\n",
+    }
+  })
+}
+
 test "damage is refused ahead of a later container, however large that is" with scenarios {
   with_tool(() => {
     pages = each(1 << 33, 1 << 48)
@@ -75,6 +85,14 @@ test "damage to a container that isn't chosen still gets no report" with scenari
     options = "--fault-limit 100 {each("", "--budget 5")} --only {each("web", "cache")}"
     expect run_command(options, input: web_within_db + "500 touch db 100\n")
       == refusal(1, "line 5: there's no page 100: the container's last is 99")
+  })
+}
+
+test "a range past the end of a container that isn't chosen is refused" with scenarios {
+  with_tool(() => {
+    input = "0 start web 10\n0 start db 100\n3600 touch db 5 90-100\n7200 stop web\n"
+    expect run_command("--fault-limit 100 --only web", input)
+      == refusal(1, "line 3: there's no page 100: the container's last is 99")
   })
 }
 

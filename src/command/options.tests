@@ -3,13 +3,25 @@ import server/scenarios { CommandResult, run_command }
 import ../main { refusal, small_options, web_within_db, with_tool }
 
 test "the help" with scenarios {
+  expected = """
+    usage: coldtune [options] [TRACE]
+    Replays a trace of page accesses, learns how long each container's pages should sit idle before
+    they move to slow memory, and reports the memory saved against the faults suffered.
+      TRACE            the trace, or standard input if it's left out
+      --fault-limit N  the most faults that a container should suffer in one window (required)
+      --period TIME    the time between scans (120s by default)
+      --window TIME    how far back each decision looks (30m by default)
+      --budget N       compare lists of limits and windows, as in 30m,1h, against N faults in a slot (at least 0)
+      --slot TIME      with --budget, the time over which faults are counted (30m by default)
+      --tolerance N    with --budget, the percentage of slots that may be over, 2 by default (0 to 100)
+      --only TEXT      replay just the containers whose names begin with TEXT
+      --decisions      list the decisions as tab-separated lines, in place of the report
+      -h, --help
+
+    """
+
   with_tool(() => {
-    result = run_command(each("--help", "-h"))
-    expect result.exit_code == 0 and result.stderr == ""
-    expect result.stdout.starts_with("usage: coldtune [options] [TRACE]\nReplays a trace")
-    expect result.stdout.contains("\n  --only TEXT      replay just the containers whose names")
-    expect not result.stdout.contains("repeat")
-    expect result.stdout.ends_with(" in place of the report\n  -h, --help\n")
+    expect run_command(each("--help", "-h")) == CommandResult { stdout: expected }
   })
 }
 

@@ -1,9 +1,8 @@
 // A slow model of the spec, and tests that compare whole replays with it. The model has no ages,
 // histograms or bit masks. It remembers when each page was used, and steps a second at a time.
 import random
-import ./pieces { Piece }
+import ./driver { drive }
 import ./policy { Budget, Percent, Policy }
-import ./replay { Replay }
 import ./runs { zone_size }
 import ./scores { Score }
 import ./slots { Tally }
@@ -145,6 +144,7 @@ fn written(ranges: [(Int, Int)]) -> Text {
     .join(" ")
 }
 
+// What the real replay makes of the events.
 fn replayed(events: [Event], policy: Policy, only: Str = "") -> Results {
   lines = events.map(event => match event.action {
     :start(pages) => "{event.time} start {event.name} {pages}\n"
@@ -152,16 +152,14 @@ fn replayed(events: [Event], policy: Policy, only: Str = "") -> Results {
     :stop => "{event.time} stop {event.name}\n"
   })
 
-  var results = Results {}, state = Replay.new([policy], lists_decisions: true, only)
-  for batch in lines.chunks(21) {
-    pieces = batch.chunks(8).map(piece => Piece.parse(piece.join(""), state.names))
-    state.add(pieces, (name, made) => {
-      text = "{name} {Int(made.threshold else -1)} {made.moved} {made.fast} {made.slow}"
-      results.decisions.push((made.time, text))
-    })
-  }
+  batches = lines.chunks(21).map(batch => batch.chunks(8).map(piece => piece.join("").into_bytes()))
+  driven = drive(batches, [policy], lists_decisions: true, only)
+  var results = Results {}
+  results.decisions = driven.decisions.map(((name, made)) => {
+    (made.time, "{name} {Int(made.threshold else -1)} {made.moved} {made.fast} {made.slow}")
+  })
 
-  outcome = state.finish()[0]
+  outcome = driven.outcomes[0]
   if policy.budget is some(budget) {
     results.may_be_over = Score.of(outcome).allowance(budget.tolerance)
   }

@@ -3,11 +3,11 @@
 import random
 import ./container { Container, Summary }
 import ./damage { Problem }
+import ./driver { drive_to_damage }
 import ./events { Malformed }
 import ./pages { Range }
-import ./pieces { Piece }
 import ./policy { Budget, Policy, Seconds }
-import ./replay { Policies, Replay }
+import ./replay { Policies }
 
 // The decisions and the containers up to the end or the damage. A refused trace gets no report, but
 // its summaries show whether anything past the damage was replayed.
@@ -86,27 +86,21 @@ fn plainly(text: [u8], policy: Policy) -> Results {
   Results { decisions: plain.decisions, summaries, refusal }
 }
 
-fn in_batches(text: [u8], policy: Policy, seed: Int) -> Results {
-  together(text, [policy], seed)[0]
-}
-
-// The seed chooses where the pieces and batches end. Only a single policy has its decisions listed.
-fn together(text: [u8], policies: Policies, seed: Int, only: Str = "") -> List<Results> {
-  var rng = random.new(seed), results = Results {}
-  var state = Replay.new(policies, policies.size == 1, only)
+// What the real replay gives for each policy. The seed chooses where the pieces and batches end.
+// Only a single policy has its decisions listed.
+fn in_batches(text: [u8], policies: Policies, seed: Int, only: Str = "") -> List<Results> {
+  var rng = random.new(seed)
   lines_in_piece = 1 + rng.below(1 << rng.below(8))
   parts = text.split_inclusive('\n').chunks(lines_in_piece).map(lines => concat(lines))
-  for batch in parts.chunks(1 + rng.below(4)) {
-    state.add(batch.map(part => Piece.parse(part, state.names)), (name, it) => {
-      threshold = Int(it.threshold else -1)
-      results.decisions.push("{it.time} {name} {threshold} {it.moved} {it.fast} {it.slow}")
-    }) catch bad {
-      results.refusal = "{bad.number}: {bad.problem.message()}"
-      break
-    }
-  }
+  batches = parts.chunks(1 + rng.below(4)).map(batch => copy batch)
+  driven = drive_to_damage(batches, policies, lists_decisions: policies.size == 1, only)
 
-  state.finish().map(outcome => Results { ..results, summaries: outcome.containers })
+  refusal = driven.damage.map(bad => "{bad.number}: {bad.problem.message()}")
+  decisions = driven.decisions.map(((name, it)) => {
+    "{it.time} {name} {Int(it.threshold else -1)} {it.moved} {it.fast} {it.slow}"
+  })
+
+  driven.outcomes.map(outcome => Results { decisions, summaries: outcome.containers, refusal })
 }
 
 fn any_pages(edit rng: random.Rng, total: Size) -> Text {
@@ -159,7 +153,7 @@ test "a replay in batches agrees with the plain one" (seed: u32) {
   (text, policy) = (any_trace(edit rng), any_policy(edit rng))
   expected = plainly(text, policy)
   expect expected.refusal is none
-  expect in_batches(text, policy, seed) == expected
+  expect in_batches(text, [policy], seed)[0] == expected
 }
 
 test "each of several policies gets what it would alone, with a budget or without" (seed: u32) {
@@ -167,7 +161,7 @@ test "each of several policies gets what it would alone, with a budget or withou
   if rng.chance(0.3) { text[rng.below(text.size)] = '#' }
   budget = Budget { faults: rng.below(100), slot: 1 + rng.below(30), tolerance: 0 }
   policies = List.filled_by(2 + rng.below(4), _ => Policy { ..any_policy(edit rng), budget })
-  results = together(text, policies, seed)
+  results = in_batches(text, policies, seed)
   expect results.size == policies.size
   for i, policy in policies {
     alone = plainly(text, policy)
@@ -192,7 +186,7 @@ test "a damaged trace is refused at the same line, and nothing past it is replay
     text[at] = bytes[rng.below(bytes.size)]
   }
 
-  expect in_batches(text, policy, seed) == plainly(text, policy)
+  expect in_batches(text, [policy], seed)[0] == plainly(text, policy)
 }
 
 // What's left once the other containers' decisions and summaries are struck out.
@@ -210,7 +204,7 @@ test "the chosen containers get what they do among all, and any damage is refuse
   only = ["a", "a-", "web-1", "web-12", "eb", "A"][rng.below(6)]
   budget = Budget { faults: rng.below(100), slot: 1 + rng.below(30), tolerance: 0 }
   policies = List.filled_by(1 + rng.below(3), _ => Policy { ..any_policy(edit rng), budget })
-  results = together(text, policies, seed, only)
+  results = in_batches(text, policies, seed, only)
   for i, policy in policies {
     expected = plainly(text, policy).of_chosen(only)
     expect results[i]
@@ -233,7 +227,7 @@ test "each kind of damage is refused in a container that isn't chosen" {
   text =
     "0 start a 4\n0 start b 9\n1 start c 1\n2 stop b\n3 start b 4\n4 stop c\n{damaged}\n9 stop a\n"
   policy = Policy { period: 1, window: 1, fault_limit: 0 }
-  results = together(text + padding, [policy], seed: each(0..8), only: "a")[0]
+  results = in_batches(text + padding, [policy], seed: each(0..8), only: "a")[0]
   expect results.refusal is some(refusal) and refusal.starts_with("7: ")
   expect results == plainly(text + padding, policy).of_chosen("a")
 }
@@ -253,7 +247,7 @@ test "a container of more than 2^32 pages, with and without damage after it" {
     """
 
   policy = Policy { period: 1, window: 1, fault_limit: 0 }
-  expect in_batches(text, policy, seed: each(0..4)) == plainly(text, policy)
+  expect in_batches(text, [policy], seed: each(0..4))[0] == plainly(text, policy)
 }
 
 // Lines near the end of a piece aren't packed, so this follows those that have to be.
@@ -269,7 +263,7 @@ test "touches that are waiting aren't lost at a start that's refused" {
     """
 
   policy = Policy { period: 1, window: 1, fault_limit: 0 }
-  expect in_batches(text, policy, seed: each(0..8)) == plainly(text, policy)
+  expect in_batches(text, [policy], seed: each(0..8))[0] == plainly(text, policy)
 }
 
 test "of two damaged lines in the same second, the first is refused" {
@@ -277,7 +271,7 @@ test "of two damaged lines in the same second, the first is refused" {
   (first, second) = (damaged[each(0..5)], damaged[each(0..6)])
   text = "0 start a 4\n0 start b 4\n{first}\n{second}\n{padding}"
   policy = Policy { period: 1, window: 1, fault_limit: 0 }
-  results = in_batches(text, policy, seed: each(0..8))
+  results = in_batches(text, [policy], seed: each(0..8))[0]
   expect results.refusal is some(refusal) and refusal.starts_with("3: ")
   expect results == plainly(text, policy)
 }
@@ -298,7 +292,7 @@ test "one line that doesn't fit the others is refused, wherever it is" (seed: u3
   )
 
   text = concat([concat(lines[..=at]), "{misfit}\n", concat(lines[at + 1..])])
-  results = in_batches(text, policy, seed)
+  results = in_batches(text, [policy], seed)[0]
   expect results.refusal is some(refusal) and refusal.starts_with("{at + 2}: ")
   expect results == plainly(text, policy)
 }

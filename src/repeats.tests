@@ -2,10 +2,10 @@
 // lie, however it's written, and whether or not it causes faults.
 import random
 import tasks
+import ./driver { drive, one_piece }
 import ./pages { Range }
-import ./pieces { Piece }
 import ./policy { Policy }
-import ./replay { Outcome, Replay }
+import ./replay { Outcome }
 
 // A test counts CPU time in steps, so it's the same on any machine. This allows a few times what it
 // takes to read the lines, and far less than visiting the area for each.
@@ -34,13 +34,8 @@ fn Spelling.touch(self, time: Int, range: Range) -> Text {
   @indent + words.join(@blank) + @ending
 }
 
-fn replayed(lines: [Text], policy: Policy, lines_in_batch: Size) -> Outcome {
-  var state = Replay.new([policy], lists_decisions: false)
-  for batch in lines.chunks(lines_in_batch) {
-    state.add([Piece.parse(batch.join(""), state.names)], (_, _) => {})
-  }
-
-  state.finish()[0]
+fn outcome_of(lines: [Text], policy: Policy, lines_in_batch: Size) -> Outcome {
+  drive(lines.chunks(lines_in_batch).map(batch => one_piece(batch.join(""))), [policy]).outcomes[0]
 }
 
 // How a line differs from those before it.
@@ -86,7 +81,7 @@ test "repeats cost little, and change nothing" (seed: u32) {
 
   lines.push("400 stop db\n")
   without_repeats.push("400 stop db\n")
-  outcome = tasks.isolated(limits: allowed, () => replayed(lines, policy, lines_in_batch))
-  expect outcome == replayed(without_repeats, policy, line_count)
+  outcome = tasks.isolated(limits: allowed, () => outcome_of(lines, policy, lines_in_batch))
+  expect outcome == outcome_of(without_repeats, policy, line_count)
   expect (outcome.faults() > 0) == (policy.window == 100)
 }

@@ -2,17 +2,14 @@ import random
 import sim
 import tasks
 import ./damage { Problem }
+import ./driver { Batch, drive, one_piece }
 
 const strict = Policy { period: 10, window: 20, fault_limit: 0 }
 
-fn replay(lines: [Str], policy: Policy = strict) -> Outcome {
-  replay_text(lines.map(line => "{line}\n").join(""), policy)
-}
+fn replay(lines: [Str]) -> Outcome { replay_text(lines.map(line => "{line}\n").join("")) }
 
-fn replay_text(text: [u8], policy: Policy, only: Str = "") -> Outcome {
-  var state = Replay.new([policy], lists_decisions: false, only)
-  state.add([Piece.parse(text, state.names)], (_, _) => {}) catch bad { fail bad.problem }
-  state.finish()[0]
+fn replay_text(text: [u8], only: Str = "") -> Outcome {
+  drive([one_piece(text)], [strict], only: only).outcomes[0] catch bad { fail bad.problem }
 }
 
 expect replay(["", "# nothing"]) == Outcome { policy: strict, duration: 0, containers: [] }
@@ -37,24 +34,21 @@ test "a line that doesn't fit the ones before it is refused" {
   expect replay(["0 start a 2", "1 stop a", "1 stop a"]) fails Problem.not_running("a")
   expect replay(["0 start a 2", "1 touch a 0 1-2"]) fails Problem.no_such_page(2, 2)
   expect replay(["0 start a\u{1b}b 2"]) fails Problem.bad_name
-  expect replay_text(concat(["0 start ", [u8(0xff)], " 2"]), strict) fails Problem.bad_name
+  expect replay_text(concat(["0 start ", [u8(0xff)], " 2"])) fails Problem.bad_name
 }
 
 test "damage is refused before later containers can use up the memory between them" {
   text = "0 stop b\n" + List.filled_by(50, i => "0 start c{i} {1 << 32}\n").join("")
   limits = tasks.Limits { memory: 64 << 20 }
-  expect tasks.isolated(limits: limits, () => replay_text(text, strict)) fails Problem.not_running(
-    "b"
-  )
+  expect tasks.isolated(limits: limits, () => replay_text(text)) fails Problem.not_running("b")
 }
 
 test "a start of any size is refused at its line, or replayed in 64 MiB" {
   pages = (i128(1) << each(0..70)) + each(-1, 0, 1)
   text = "# x\n0 start a {pages}\n30 touch a 0-{pages - 1}\n"
   refused_at = tasks.isolated(limits: tasks.Limits { memory: 64 << 20 }, () => {
-    var state = Replay.new([strict], lists_decisions: false)
-    state.add([Piece.parse(text, state.names)], (_, _) => {}) catch bad { return bad.number }
-    expect state.finish()[0].containers[0].faults == pages
+    driven = drive([one_piece(text)], [strict]) catch bad { return bad.number }
+    expect driven.outcomes[0].containers[0].faults == pages
     0
   })
 
@@ -71,7 +65,7 @@ test "the largest times, with the longest silence between them" {
 }
 
 test "the clock is the whole trace's, whichever containers are chosen" {
-  outcome = replay_text("5 start b 1\n20 start a 2\n90 stop b\n", strict, only: "a")
+  outcome = replay_text("5 start b 1\n20 start a 2\n90 stop b\n", only: "a")
   expect outcome.duration == 85
   expect outcome.containers.map(each => "{each.name} {each.lifetime} {each.slow_pages}")
     == ["a 70 2"]
@@ -81,7 +75,7 @@ test "the clock is the whole trace's, whichever containers are chosen" {
 test "containers that aren't chosen take no memory for their pages" {
   others = List.filled_by(50, i => "0 start c{i} {1 << 33}\n0 touch c{i} 0-{1 << 32}\n").join("")
   outcome = tasks.isolated(limits: tasks.Limits { memory: 8 << 20 }, () => {
-    replay_text("0 start a 2\n{others}30 stop c0\n", strict, only: "a")
+    replay_text("0 start a 2\n{others}30 stop c0\n", only: "a")
   })
 
   expect outcome == replay(["0 start a 2", "30 stop a"])
@@ -92,25 +86,22 @@ fn settings(count: Size) -> Policies {
 }
 
 // Replays the containers that begin with a, unless that takes more than `memory` bytes.
-fn replay_within(memory: Size, batches: [Text], policies: Policies) -> List<Outcome> {
-  tasks.isolated(limits: tasks.Limits { memory }, () => {
-    var state = Replay.new(policies, lists_decisions: false, only: "a")
-    for batch in batches {
-      state.add([Piece.parse(batch, state.names)], (_, _) => {})
-    }
-
-    state.finish()
-  })
+fn replay_within(memory: Size, batches: [Batch], policies: Policies) -> List<Outcome> {
+  tasks.isolated(
+    limits: tasks.Limits { memory },
+    () => drive(batches, policies, only: "a").outcomes,
+  )
 }
 
 test "stopped jobs that aren't chosen take no more memory with 32 settings than with one" {
   jobs = List.filled_by(5000, i => "{i} start job{i} 1\n{i} stop job{i}\n").join("")
-  outcomes = replay_within(4 << 20, ["0 start a 2\n0 stop a\n{jobs}"], settings(each(1, 32)))
+  batch = one_piece("0 start a 2\n0 stop a\n{jobs}")
+  outcomes = replay_within(4 << 20, [batch], settings(each(1, 32)))
   expect outcomes.all(outcome => outcome.containers.map(each => each.name) == ["a"])
 }
 
 // The lowest limit that the replay fits in, to within a fifth.
-fn memory_needed(batches: [Text], policies: Policies) -> Size {
+fn memory_needed(batches: [Batch], policies: Policies) -> Size {
   var memory: Size = 64 << 10
   loop {
     _ = replay_within(memory, batches, policies) catch tasks.StopReport(report) {
@@ -136,7 +127,7 @@ test "other containers cost the same with any number of settings, however they c
     }
   }
 
-  batches = lines.chunks(100 << rng.below(6)).map(batch => batch.join(""))
+  batches = lines.chunks(100 << rng.below(6)).map(batch => one_piece(batch.join("")))
   with_one = memory_needed(batches, settings(1))
   count = 2 + rng.below(31)
   expect replay_within(with_one + (32 << 10), batches, settings(count)).size == count

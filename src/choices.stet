@@ -1,7 +1,6 @@
 // Reads the limits and windows that the command line gives, and pairs them into settings.
 import cli
-import ./policy { Budget, Policy, Seconds }
-import ./replay { Policies }
+import ./policy { Budget, Policies, Policy, Seconds }
 
 const max_settings = 32
 

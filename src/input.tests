@@ -1,5 +1,5 @@
 import system { FakeDisk }
-import ./policy { Policy }
+import ./policy { Plan, Policy }
 import ./replay { Replay }
 
 with Fs, Disk, FileInfo, FileControl = FakeDisk.new()
@@ -37,8 +37,9 @@ test "only the trace's first bytes can be a byte order mark" {
   // A long line makes a stream's first batch end before it.
   spaces = " ".repeat(each(0, 10_000))
   var input = open_both_ways("\n{byte_order_mark}0 start a 9{spaces}\n", sizes)
-  var state = Replay.new([Policy { period: 1, window: 1, fault_limit: 0 }], false), refused = 0
-  while refused == 0 and input.next(state.names) is some(pieces) {
+  plan = Plan { policies: [Policy { period: 1, window: 1, fault_limit: 0 }] }
+  var state = Replay.new(plan), refused = 0
+  while refused == 0 and input.next(state.names()) is some(pieces) {
     state.add(pieces, (_, _) => {}) catch bad { refused = bad.number }
   }
 

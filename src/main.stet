@@ -8,8 +8,8 @@ import system
 import ./choices { Span }
 import ./damage { BadLine }
 import ./input { Input }
-import ./policy { Budget, Percent }
-import ./replay { Outcome, Policies, Replay }
+import ./policy { Budget, Percent, Plan, Policies }
+import ./replay { Outcome, Replay }
 import ./report
 
 // Replays a trace of page accesses, learns how long each container's pages should sit idle before
@@ -71,8 +71,9 @@ type LostOutput { reason: io.Error }
 fn LostOutput.report(self) -> u8 { io.report(3, "coldtune: output was lost: {@reason}") }
 
 fn replay_trace(take trace: Input, policies: Policies, options: Options) -> List<Outcome> {
-  var state = Replay.new(policies, options.decisions, options.only.first() else "")
-  while trace.next(state.names) is some(pieces) {
+  only = options.only.first() else ""
+  var state = Replay.new(Plan { policies, lists_decisions: options.decisions, only })
+  while trace.next(state.names()) is some(pieces) {
     var lines = ""
     state.add(pieces, (name, decision) => {
       lines.add(report.decision_line(name, decision, policies[0]))

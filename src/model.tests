@@ -2,7 +2,7 @@
 // histograms or bit masks. It remembers when each page was used, and steps a second at a time.
 import random
 import ./driver { drive }
-import ./policy { Budget, Percent, Policy }
+import ./policy { Budget, Percent, Plan, Policy }
 import ./runs { zone_size }
 import ./scores { Score }
 import ./slots { Tally }
@@ -153,7 +153,7 @@ fn replayed(events: [Event], policy: Policy, only: Str = "") -> Results {
   })
 
   batches = lines.chunks(21).map(batch => batch.chunks(8).map(piece => piece.join("").into_bytes()))
-  driven = drive(batches, [policy], lists_decisions: true, only)
+  driven = drive(batches, Plan { policies: [policy], lists_decisions: true, only })
   var results = Results {}
   results.decisions = driven.decisions.map(((name, made)) => {
     (made.time, "{name} {Int(made.threshold else -1)} {made.moved} {made.fast} {made.slow}")

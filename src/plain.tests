@@ -6,8 +6,7 @@ import ./damage { Problem }
 import ./driver { drive_to_damage }
 import ./events { Malformed }
 import ./pages { Range }
-import ./policy { Budget, Policy, Seconds }
-import ./replay { Policies }
+import ./policy { Budget, Plan, Policies, Policy, Seconds }
 
 // The decisions and the containers up to the end or the damage. A refused trace gets no report, but
 // its summaries show whether anything past the damage was replayed.
@@ -93,7 +92,7 @@ fn in_batches(text: [u8], policies: Policies, seed: Int, only: Str = "") -> List
   lines_in_piece = 1 + rng.below(1 << rng.below(8))
   parts = text.split_inclusive('\n').chunks(lines_in_piece).map(lines => concat(lines))
   batches = parts.chunks(1 + rng.below(4)).map(batch => copy batch)
-  driven = drive_to_damage(batches, policies, lists_decisions: policies.size == 1, only)
+  driven = drive_to_damage(batches, Plan { policies, lists_decisions: policies.size == 1, only })
 
   refusal = driven.damage.map(bad => "{bad.number}: {bad.problem.message()}")
   decisions = driven.decisions.map(((name, it)) => {

@@ -20,3 +20,14 @@ pub data Policy {
 } where 1 <= period <= window, window % period == 0
 
 pub fn Policy.periods_per_window(self) -> Size { @window / @period }
+
+pub type Policies = List<Policy> where it.size > 0
+
+// What a replay is asked to do.
+pub data Plan {
+  policies: Policies,
+  lists_decisions: Bool = false,
+  only: Text = "",  // what the names that are replayed begin with
+}
+  // Decisions don't say which policy they're from.
+  where policies.size == 1 or not lists_decisions

@@ -4,7 +4,7 @@ import random
 import tasks
 import ./driver { drive, one_piece }
 import ./pages { Range }
-import ./policy { Policy }
+import ./policy { Plan, Policy }
 import ./replay { Outcome }
 
 // A test counts CPU time in steps, so it's the same on any machine. This allows a few times what it
@@ -35,7 +35,8 @@ fn Spelling.touch(self, time: Int, range: Range) -> Text {
 }
 
 fn outcome_of(lines: [Text], policy: Policy, lines_in_batch: Size) -> Outcome {
-  drive(lines.chunks(lines_in_batch).map(batch => one_piece(batch.join(""))), [policy]).outcomes[0]
+  batches = lines.chunks(lines_in_batch).map(batch => one_piece(batch.join("")))
+  drive(batches, Plan { policies: [policy] }).outcomes[0]
 }
 
 // How a line differs from those before it.

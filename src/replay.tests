@@ -3,13 +3,15 @@ import sim
 import tasks
 import ./damage { Problem }
 import ./driver { Batch, drive, one_piece }
+import ./policy { Policies }
 
 const strict = Policy { period: 10, window: 20, fault_limit: 0 }
 
 fn replay(lines: [Str]) -> Outcome { replay_text(lines.map(line => "{line}\n").join("")) }
 
 fn replay_text(text: [u8], only: Str = "") -> Outcome {
-  drive([one_piece(text)], [strict], only: only).outcomes[0] catch bad { fail bad.problem }
+  plan = Plan { policies: [strict], only }
+  drive([one_piece(text)], plan).outcomes[0] catch bad { fail bad.problem }
 }
 
 expect replay(["", "# nothing"]) == Outcome { policy: strict, duration: 0, containers: [] }
@@ -47,7 +49,7 @@ test "a start of any size is refused at its line, or replayed in 64 MiB" {
   pages = (i128(1) << each(0..70)) + each(-1, 0, 1)
   text = "# x\n0 start a {pages}\n30 touch a 0-{pages - 1}\n"
   refused_at = tasks.isolated(limits: tasks.Limits { memory: 64 << 20 }, () => {
-    driven = drive([one_piece(text)], [strict]) catch bad { return bad.number }
+    driven = drive([one_piece(text)], Plan { policies: [strict] }) catch bad { return bad.number }
     expect driven.outcomes[0].containers[0].faults == pages
     0
   })
@@ -87,10 +89,8 @@ fn settings(count: Size) -> Policies {
 
 // Replays the containers that begin with a, unless that takes more than `memory` bytes.
 fn replay_within(memory: Size, batches: [Batch], policies: Policies) -> List<Outcome> {
-  tasks.isolated(
-    limits: tasks.Limits { memory },
-    () => drive(batches, policies, only: "a").outcomes,
-  )
+  plan = Plan { policies, only: "a" }
+  tasks.isolated(limits: tasks.Limits { memory }, () => drive(batches, plan).outcomes)
 }
 
 test "stopped jobs that aren't chosen take no more memory with 32 settings than with one" {

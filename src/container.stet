@@ -3,7 +3,7 @@ import ./ages { Threshold, faults_under, lowest_threshold, max_age }
 import ./pages { PageCount, Pages, Range }
 import ./policy { Policy, Seconds }
 import ./rules { just_used }
-import ./sieve { Sieve, Touch, faults_of, uses_just_named }
+import ./sieve { Sieve, Touch, faults_of, name_only_below, uses_just_named }
 import ./slots { Slots, Suffered, Tally }
 import ./window { Ended, Window, total_faults, worst_faults }
 
@@ -106,20 +106,19 @@ pub fn Container.touch(edit self, now: Seconds, ranges: [Range]) {
 // Applies touches that are all from the current period, in order of time.
 pub fn Container.touch_together(edit self, touches: [Touch], edit sieve: Sieve) {
   claim @latest_use == latest_time(old @latest_use, touches)
-  claim if succeeds {
-    @follows_uses(old self) and uses_just_named(touches, old @pages, @pages)
-  }
+  claim @follows_uses(old self) and uses_just_named(touches, old @pages, @pages)
+
+  // Like `touch`, it never returns if a page is missing. That's left to what Pages requires, since
+  // a `require` here would read every page's number once more.
+  claim name_only_below(touches, @pages.total)
 
   // A page stops counting as saved at the time of the first touch that names it.
-  claim if succeeds {
-    time = touches.last()?.time else 0
-    @saved_by(time) == (old self).saved_by(time) - lost_by(time, touches, touches.size, old @pages)
-  }
+  spec time = touches.last()?.time else 0
+  claim @saved_by(time)
+    == (old self).saved_by(time) - lost_by(time, touches, touches.size, old @pages)
 
   // Its fault goes to the slots with that same time.
-  claim if succeeds {
-    @has_slotted(old self, suffered(touches, touches.size, old @pages))
-  }
+  claim @has_slotted(old self, suffered(touches, touches.size, old @pages))
 
   end = touches.last()?.time else return
   @latest_use = proof_only(latest_time(@latest_use, touches))
@@ -128,6 +127,8 @@ pub fn Container.touch_together(edit self, touches: [Touch], edit sieve: Sieve) 
   @account_until(end)
   each_touch = sieve.apply(edit @pages, touches)
   for i, faults in each_touch {
+    invariant @period_faults == old @period_faults + each_touch[..i].sum()
+
     // The faults of the touches so far have been taken back.
     invariant @slow_page_seconds == (old self).saved_by(end) - lost_by(end, touches, i, old @pages)
 

@@ -1,7 +1,7 @@
 // Finds the lines that are well formed, but don't fit with the earlier lines of the same name.
 //
 // That takes only the size of the name's container, so a whole batch can be checked before any of
-// it is replayed.
+// it is replayed. This is the one place that refuses a missing page, and the replay relies on it.
 import ./damage { BadLine, Problem }
 import ./pages { PageCount, Range }
 import ./pieces { Action, Piece }

@@ -2,6 +2,9 @@
 //
 // A scan doesn't visit the pages. It works on a count of the pages of each age, and their own ages
 // catch up when they're next used.
+//
+// Every way of using a page requires that the container has it. A trace that names any other is
+// refused by misfits, before it gets here.
 part cells, proofs/cells, proofs/pages
 
 import ./ages { Histogram, Threshold, empty_histogram, max_age }
@@ -208,17 +211,7 @@ inline fn Pages.walk(edit self, range: Range, spares_slow: Bool) -> Range? {
 }
 
 // Starts to load one page's age.
-pub inline fn Pages.prefetch_page(self, page: Size) { @cells.prefetch(page) }
-
-// Starts to load the pages' ages. Returns false if the container doesn't have one of them.
-pub fn Pages.prefetch(self, wanted: [PageUse]) -> Bool {
-  for use in wanted {
-    if use.page >= @total { return false }
-    @cells.prefetch(use.page)
-  }
-
-  true
-}
+pub inline fn Pages.prefetch(self, page: Size) { @cells.prefetch(page) }
 
 // True if each slow page's first use is by the touch that `firsts` has for it.
 pub spec fn Pages.meets_firsts(self, wanted: [PageUse], firsts: [Int]) -> Bool {

@@ -33,6 +33,12 @@ pub spec fn Touch.has_in_range(self, page: Int) -> Bool {
 
 pub spec fn Touch.names(self, page: Int) -> Bool { @has_number(page) or @has_in_range(page) }
 
+pub spec fn name_only_below(touches: [Touch], total: Int) -> Bool {
+  every t in 0..touches.size {
+    every page: Int { not touches[t].names(page) or page < total }
+  }
+}
+
 // True if each page that a touch names is just used, and the others are as they were.
 pub spec fn uses_just_named(touches: [Touch], before: Pages, after: Pages) -> Bool {
   every i, page in after.each() {
@@ -60,9 +66,6 @@ pub spec fn faults_of(touches: [Touch], t: Int, pages: Pages) -> Int {
   count_due(pages.each(), first_touches(touches, pages.total), t)
 }
 
-// A touch names a page that the container doesn't have. The others may have been partly applied.
-pub data NoSuchPage {}
-
 // The pages from `first` to `last`, and which of the touches named them.
 data Span { first: u32, last: u32, touch: u32 } where first <= last
 
@@ -81,26 +84,25 @@ pub type Sieve {
 
 pub fn Sieve.new() -> Sieve { Sieve {} }
 
-// Uses the touches' pages, and returns how many faults each caused.
-pub fn Sieve.apply(edit self, edit pages: Pages, touches: [Touch]) -> edit [Size] fails NoSuchPage {
+// Uses the touches' pages, which the container must have, and returns how many faults each caused.
+pub fn Sieve.apply(edit self, edit pages: Pages, touches: [Touch]) -> edit [Size] {
   @count_faults(edit pages, touches)
   @faults[..]
 }
 
 fn Sieve.count_faults(edit self, edit pages: Pages, touches: [Touch]) {
   claim pages.is_only_used(old pages)
-  claim if succeeds { @faults.sum() == old pages.slow - pages.slow }
-  claim if succeeds { uses_just_named(touches, old pages, pages) }
-  claim if succeeds {
-    @faults.size == touches.size
-      and every t, faults in @faults { faults == faults_of(touches, t, old pages) }
-  }
+  claim name_only_below(touches, pages.total)
+  claim @faults.sum() == old pages.slow - pages.slow
+  claim uses_just_named(touches, old pages, pages)
+  claim @faults.size == touches.size
+    and every t, faults in @faults { faults == faults_of(touches, t, old pages) }
 
   @sort_spans(touches, pages)
   @join_spans(edit pages)
   count = @sift(touches)
   singles = @singles[..count]
-  if not pages.prefetch(singles) { fail NoSuchPage {} }
+  for single in singles { pages.prefetch(single.page) }
 
   @faults.clear()
   @faults.grow_by(touches.size, 0)
@@ -132,11 +134,13 @@ inline fn use_in_order(
   claim pages.charges(old pages, firsts, old faults, faults)
   claim pages.is_only_used(old pages) and has_used(singles, spans, old pages, pages)
   claim faults.sum() + pages.slow == (old faults).sum() + old pages.slow
+  claim every use in singles { use.page < pages.total }
 
   var done: Size = 0
   for i, span in spans {
     invariant faults.sum() + pages.slow == (old faults).sum() + old pages.slow
     invariant pages.charges(old pages, firsts, old faults, faults)
+    invariant every j in 0..done { singles[j].page < pages.total }
 
     end = singles.partition_point(single => single.touch < span.touch)
     proof singles_are_first(singles, spans, firsts, old pages, pages, done, end, i)
@@ -154,12 +158,12 @@ inline fn use_in_order(
 
 // Leaves the touches' ranges in `sorted`, in order of their first pages.
 simd fn Sieve.sort_spans(edit self, touches: [Touch], pages: Pages) {
-  claim if succeeds { lists_ranges(@sorted, touches) and is_in_order(@sorted) }
+  claim lists_ranges(@sorted, touches) and is_in_order(@sorted)
 
-  list_spans(touches, pages.total, edit @spans)
+  list_spans(touches, edit @spans)
 
   // Their ages can load while they're sorted.
-  for span in @spans { pages.prefetch_page(span.first) }
+  for span in @spans { pages.prefetch(span.first) }
   @sorted.clear()
   @sorted.extend(@spans)
   if @spans.size > width or pages.total > (1 << 32) / width {
@@ -169,8 +173,8 @@ simd fn Sieve.sort_spans(edit self, touches: [Touch], pages: Pages) {
   }
 }
 
-inline fn list_spans(touches: [Touch], total: Size, edit spans: List<Span>) {
-  claim if succeeds { lists_ranges(spans, touches) }
+inline fn list_spans(touches: [Touch], edit spans: List<Span>) {
+  claim lists_ranges(spans, touches)
 
   spans.clear()
   for i, touch in touches {
@@ -184,7 +188,6 @@ inline fn list_spans(touches: [Touch], total: Size, edit spans: List<Span>) {
             }))
       }
 
-      if numbers[at + 1] >= total { fail NoSuchPage {} }
       spans.push(Span { first: numbers[at], last: numbers[at + 1], touch: u32(i) })
     }
   }
@@ -222,7 +225,7 @@ fn Sieve.join_spans(edit self, edit pages: Pages) {
   proved require is_in_order(@sorted)
   claim pages.is_only_used(old pages) and pages.slow == old pages.slow
   claim has_applied(@sorted, @postponed, old pages, pages) and are_used(@covers, pages)
-  claim @sorted == old @sorted
+  claim @sorted == old @sorted and every span in @sorted { span.last < pages.total }
 
   @covers.clear()
   @postponed.clear()

@@ -1,4 +1,6 @@
 import random
+import sim
+import tasks
 import ./ages { Threshold }
 import ./packed { Packer }
 
@@ -67,10 +69,14 @@ test "a range that begins too late to be sorted by counting" {
 }
 
 test "a page past the end is noticed, alone or in a range" {
-  var sieve = Sieve.new(), pages = Pages.new(100)
+  sim.allow_panics(1)
   lines: List<List<Range>> = [
     [Range { first: 0, last: 99 }],
-    [Range { first: each(3, 100), last: 100 }],
+    [Range { first: each(3, 100), last: each(100, 99_999_999) }],
   ]
-  expect apply_lines(edit sieve, edit pages, lines) fails NoSuchPage {}
+
+  expect tasks.isolated(() => {
+    var sieve = Sieve.new(), pages = Pages.new(100)
+    apply_lines(edit sieve, edit pages, lines)
+  }) fails tasks.StopReport { reason: :panic, .. }
 }

@@ -118,10 +118,7 @@ fn Track.flush(edit self, edit waiting: Waiting) {
   }
 
   edit running = @running else return
-  running.container.touch_together(waiting.touches, edit waiting.sieve) catch _ {
-    panic("the touches' pages were checked")
-  }
-
+  running.container.touch_together(waiting.touches, edit waiting.sieve)
   waiting.touches.clear()
 }
 

@@ -5,7 +5,7 @@
 //
 // Every way of using a page requires that the container has it. A trace that names any other is
 // refused by misfits, before it gets here.
-part cells, proofs/cells, proofs/pages
+part cells, walks, proofs/cells, proofs/pages
 
 import ./ages { Histogram, Threshold, empty_histogram, max_age }
 import ./blocks { Block, block_size }
@@ -18,9 +18,6 @@ import ./visited { Visited }
 pub const max_pages = 1 << 33
 
 pub type PageCount = Int where 1 <= it <= max_pages
-
-// A walk of more steps than this is remembered. A shorter one costs about as little to repeat.
-const few_steps = 8
 
 // The pages from `first` to `last`, including both.
 pub data Range { first: Size, last: Size } where first <= last
@@ -122,6 +119,7 @@ pub simd fn Pages.touch(edit self, range: Range) -> Size {
 
   slow_before = @slow
   _ = @walk(range, spares_slow: false)
+  proof use_changes_counts(old @cells, @cells, range.first, range.last + 1)
   slow_before - @slow
 }
 
@@ -133,80 +131,6 @@ pub simd fn Pages.touch_unless_slow(edit self, range: Range) -> Range? {
 
   spared = @walk(range, spares_slow: true)
   proof none_came_back((old self).each(), @each())
-  spared
-}
-
-// Goes through the range a block or a stretch at a step, and past each visited range in one.
-inline fn Pages.walk(edit self, range: Range, spares_slow: Bool) -> Range? {
-  proved require range.last < @total
-  claim @total == old @total
-  claim if result is some(left) { range.first <= left.first and left.last <= range.last }
-  claim every i in 0..@total {
-    @cells.has_walked(old @cells, i, range.first, range.last + 1, result)
-  }
-
-  claim if spares_slow {
-    @slow == old @slow
-  } else {
-    result is none
-      and (old @cells).counts_use(
-        range.first,
-        range.last + 1,
-        old @slow - @slow,
-        old @reuses,
-        @reuses,
-      )
-  }
-
-  // The pages from `used_from` up to `at` are all used, and it took `steps` to get past them.
-  var at = range.first, spared: Range? = none, used_from = range.first, steps = 0
-  while at <= range.last {
-    invariant @total == old @total and range.first <= used_from <= at <= range.last + 1
-    invariant @has_come_to(old self, range.first, at, spared, spares_slow)
-    invariant every i in used_from..at { @cells.page(i) == just_used() }
-
-    known = @visited.next_from(at)
-    end = min(known?.first else @total, range.last + 1)
-    var follows_use = false
-    while at < end {
-      invariant @has_come_to(old self, range.first, at, spared, spares_slow)
-      invariant every i in 0..@total {
-        if known is some(ahead) and ahead.has(i) { @cells.page(i) == just_used() }
-      }
-
-      invariant not follows_use
-        or at >= end
-        or (@cells.begins_at(at) and at > 0 and @cells.page(at - 1) == just_used())
-
-      spec before = @cells
-      step = @cells.step(at, end - 1, spares_slow, follows_use, edit @reuses)
-      spec used_to = if step.is_used { step.end } else { at }
-      proof use_changes_counts(before, @cells, at, used_to)
-      proof counts_add_up(old @cells, before, range.first, at, used_to)
-      prove not spares_slow or step.faults == 0 by {
-        count_range(before.pages_in(at, used_to), page => page.is_slow)
-      }
-
-      @slow -= step.faults
-      steps += 1
-      if not step.is_used {
-        if steps > few_steps { @visited.add(Range { first: used_from, last: at - 1 }) }
-        spared = Range { first: spared?.first else at, last: step.end - 1 }
-        (used_from, steps) = (step.end, 0)
-      }
-
-      (at, follows_use) = (step.end, step.is_used)
-    }
-
-    if known is some(ahead) and ahead.first <= at {
-      past = min(ahead.last, range.last) + 1
-      proof none_are_counted(@cells.pages_in(at, past))
-      proof counts_add_up(old @cells, @cells, range.first, at, past)
-      (at, steps) = (past, steps + 1)
-    }
-  }
-
-  if steps > few_steps { @visited.add(Range { first: used_from, last: range.last }) }
   spared
 }
 

@@ -18,21 +18,29 @@ spec fn Cells.has_walked(
   }
 }
 
-// What holds of a walk that began at `from`, once it has come to `at`.
-spec fn Pages.has_come_to(
+spec fn Pages.has_used(self, streak: Streak) -> Bool {
+  streak.first <= streak.end
+    and every i in streak.first..streak.end { @cells.page(i) == just_used() }
+}
+
+// What holds of a walk that has gone through `from..to`, when it had spared `earlier` before that.
+spec fn Pages.has_gone_on(
   self,
   before: Pages,
   from: Int,
-  at: Int,
+  to: Int,
+  earlier: Range?,
   spared: Range?,
   spares_slow: Bool,
 ) -> Bool {
-  (spared is not some(left) or (spares_slow and left.first >= from and left.last < at))
-    and (every i in 0..@total { @cells.has_walked(before.cells, i, from, at, spared) })
-    and if spares_slow {
-      @slow == before.slow
+  @cells.is_like(before.cells)
+    and @census == before.census
+    and (every i in 0..@total { @cells.has_walked(before.cells, i, from, to, spared) })
+    and (if spares_slow { @slow == before.slow } else { spared == earlier })
+    and if earlier is some(was) {
+      spared is some(left) and left.first == was.first and was.last <= left.last < to
     } else {
-      before.cells.counts_use(from, at, before.slow - @slow, before.reuses, @reuses)
+      spared is not some(left) or (from <= left.first and left.last < to)
     }
 }
 
@@ -88,19 +96,6 @@ pub proof fn use_changes_due(before: [Page], after: [Page], firsts: [Int], touch
   if before.size > 0 {
     use_changes_due(before[..before.size - 1], after[..before.size - 1], firsts, touch)
   }
-}
-
-// A step finds its pages as they were when the walk began.
-proof fn counts_add_up(start: Cells, now: Cells, first: Int, at: Int, end: Int) {
-  require first <= at <= end, every page in at..end { now.page(page) == start.page(page) }
-  claim count_slow(start.pages_in(first, end))
-    == count_slow(start.pages_in(first, at)) + count_slow(now.pages_in(at, end))
-  claim every age in 0..=max_age {
-    count_idle(start.pages_in(first, end), age)
-      == count_idle(start.pages_in(first, at), age) + count_idle(now.pages_in(at, end), age)
-  }
-
-  prove start.pages_in(first, end) == start.pages_in(first, at) + now.pages_in(at, end)
 }
 
 // `after` is `before` after a scan. The slow pages were the oldest, so either they've all reached

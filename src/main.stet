@@ -104,8 +104,8 @@ fn run(options: Options, policies: Policies) {
 
   if not options.only.is_empty() and outcomes[0].containers.is_empty() {
     print(report.no_match)
-  } else if options.chosen_budget() is some(budget) {
-    print(report.comparison(outcomes, budget))
+  } else if policies[0].budget is not none {
+    print(report.comparison(outcomes))
   } else {
     print(report.text(outcomes[0]))
   }

@@ -160,9 +160,7 @@ fn replayed(events: [Event], policy: Policy, only: Str = "") -> Results {
   })
 
   outcome = driven.outcomes[0]
-  if policy.budget is some(budget) {
-    results.may_be_over = Score.of(outcome).allowance(budget.tolerance)
-  }
+  if policy.budget is not none { results.may_be_over = Score.of(outcome).allowance() }
 
   containers = outcome.containers
   results.slots = containers.filter_map(each => each.slots)

@@ -3,7 +3,7 @@
 import printf
 import unicode
 import ./container { Summary }
-import ./policy { Budget, Policy, Seconds }
+import ./policy { Policy, Seconds }
 import ./replay { Outcome }
 import ./scores { Score }
 import ./tracks { Decision }
@@ -60,8 +60,9 @@ fn totals(outcome: Outcome) -> Text {
     """
 }
 
-// The outcomes are those of one trace, so they all have the same containers, time and slots.
-pub fn comparison(outcomes: [Outcome], budget: Budget) -> Text {
+// The outcomes are those of one trace and one budget, so they all have the same containers, time
+// and slots.
+pub fn comparison(outcomes: [Outcome]) -> Text {
   if outcomes[0].containers.is_empty() { return no_containers }
 
   var rows: List<List<Text>> = [
@@ -69,26 +70,27 @@ pub fn comparison(outcomes: [Outcome], budget: Budget) -> Text {
   ]
 
   scored = outcomes.map(outcome => Score.of(outcome))
-  for score in scored { rows.push(score_row(score, outcomes[0].duration, budget)) }
-  best = scores.best(scored, budget.tolerance).map(at => as_options(scored[at].policy))
+  for score in scored { rows.push(score_row(score, outcomes[0].duration)) }
+  best = scores.best(scored).map(at => as_options(scored[at].policy))
+  budget = scored[0].budget()
 
   """
     {aligned(rows)}
     Budget: {budget.faults.with_commas()} in {time_span(budget.slot)}
-    {slot_lines(scored[0], budget)}
+    {slot_lines(scored[0])}
     Best: {best else "none"}
 
     """
 }
 
-fn slot_lines(score: Score, budget: Budget) -> Text {
-  allowance = score.allowance(budget.tolerance).text().with_commas()
+fn slot_lines(score: Score) -> Text {
+  allowance = score.allowance().text().with_commas()
   slots = "Slots: {score.slots.text().with_commas()}, of which {allowance} may be over"
   if score.short_containers == 0 { return slots }
   "{slots}\nShort containers, left out of the tolerance: {score.short_containers.with_commas()}"
 }
 
-fn score_row(score: Score, duration: Seconds, budget: Budget) -> List<Text> {
+fn score_row(score: Score, duration: Seconds) -> List<Text> {
   [
     time_span(score.policy.window),
     score.policy.fault_limit.with_commas(),
@@ -97,7 +99,7 @@ fn score_row(score: Score, duration: Seconds, budget: Budget) -> List<Text> {
     score.faults.with_commas(),
     score.worst_slot.with_commas(),
     score.slots_over.with_commas(),
-    if score.meets(budget.tolerance) { "yes" } else { "no" },
+    if score.meets() { "yes" } else { "no" },
   ]
 }
 

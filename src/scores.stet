@@ -1,6 +1,6 @@
 // Judges each setting's replay against the budget, and picks the best.
 import ./container { Summary }
-import ./policy { Percent, Policy }
+import ./policy { Budget, Policy }
 import ./replay { Outcome }
 
 // How one setting did, over all the containers. Memory is in page-seconds, so it's exact.
@@ -14,7 +14,13 @@ pub data Score {
   short_containers: Size,
   slots_over: Int,
   worst_slot: Size,
-} where slots >= 0, lasting_slots >= 0
+} where policy.budget is not none, slots >= 0, lasting_slots >= 0
+
+pub fn Score.budget(self) -> Budget {
+  claim @policy.budget == result
+
+  @policy.budget else panic("a score's policy has a budget")
+}
 
 pub fn Score.of(outcome: Outcome) -> Score {
   claim result.policy == outcome.policy
@@ -63,38 +69,32 @@ pub fn Score.of(outcome: Outcome) -> Score {
 }
 
 // How many slots may be over.
-pub fn Score.allowance(self, tolerance: Percent) -> i128 {
-  claim 100 * result <= @lasting_slots * tolerance < 100 * (result + 1)
+pub fn Score.allowance(self) -> i128 {
+  claim 100 * result <= @lasting_slots * @budget().tolerance < 100 * (result + 1)
 
-  @lasting_slots * tolerance / 100
+  @lasting_slots * @budget().tolerance / 100
 }
 
 // A short container never raises the number of slots that may be over, wherever it's added.
-pub proof fn short_adds_no_allowance(
-  before: Outcome,
-  after: Outcome,
-  at: Size,
-  added: Summary,
-  tolerance: Percent,
-) {
+pub proof fn short_adds_no_allowance(before: Outcome, after: Outcome, at: Size, added: Summary) {
   require before.policy.budget is some(budget) and added.lifetime < budget.slot
   require after.policy == before.policy, at <= before.containers.size
   require after.containers == before.containers[..at] + [added] + before.containers[at..]
   claim if Score.of(before) returns was and Score.of(after) returns now {
-    now.allowance(tolerance) == was.allowance(tolerance)
+    now.allowance() == was.allowance()
   }
 }
 
-pub fn Score.meets(self, tolerance: Percent) -> Bool {
-  claim result == @is_bearable(tolerance)
+pub fn Score.meets(self) -> Bool {
+  claim result == @is_bearable()
 
-  @slots_over <= @allowance(tolerance)
+  @slots_over <= @allowance()
 }
 
 // The slots that are over, whoever's they are, come to no more than the tolerated share of the
 // lasting containers' slots, with no rounding.
-spec fn Score.is_bearable(self, tolerance: Percent) -> Bool {
-  100 * @slots_over <= tolerance * @lasting_slots
+spec fn Score.is_bearable(self) -> Bool {
+  @policy.budget is some(budget) and 100 * @slots_over <= budget.tolerance * @lasting_slots
 }
 
 fn Score.beats(self, other: Score) -> Bool {
@@ -103,28 +103,28 @@ fn Score.beats(self, other: Score) -> Bool {
 
 // Returns the place of the score that saves most, among those that meet the budget. A tie goes to
 // fewer faults, and then to the earlier one.
-pub fn best(scores: [Score], tolerance: Percent) -> Size? {
-  claim (result is none) == every score in scores { not score.is_bearable(tolerance) }
-  claim if result is some(at) { is_best(scores, at, tolerance) }
+pub fn best(scores: [Score]) -> Size? {
+  claim (result is none) == every score in scores { not score.is_bearable() }
+  claim if result is some(at) { is_best(scores, at) }
 
   var found: Size? = none
   for i, score in scores {
     invariant if found is some(at) {
-      is_best(scores[..i], at, tolerance)
+      is_best(scores[..i], at)
     } else {
-      every earlier in scores[..i] { not earlier.is_bearable(tolerance) }
+      every earlier in scores[..i] { not earlier.is_bearable() }
     }
 
-    if score.meets(tolerance) and (found is not some(at) or score.beats(scores[at])) { found = i }
+    if score.meets() and (found is not some(at) or score.beats(scores[at])) { found = i }
   }
 
   found
 }
 
-spec fn is_best(scores: [Score], at: Int, tolerance: Percent) -> Bool {
+spec fn is_best(scores: [Score], at: Int) -> Bool {
   chosen = scores.get(at) else return false
-  chosen.is_bearable(tolerance) and every i, other in scores {
-    if other.is_bearable(tolerance) {
+  chosen.is_bearable() and every i, other in scores {
+    if other.is_bearable() {
       other.saved <= chosen.saved
         and (other.saved < chosen.saved or other.faults >= chosen.faults)
         and (other.saved < chosen.saved or other.faults > chosen.faults or i >= at)

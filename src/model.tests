@@ -2,7 +2,7 @@
 // histograms or bit masks. It remembers when each page was used, and steps a second at a time.
 import random
 import ./driver { drive }
-import ./policy { Budget, Percent, Plan, Policy }
+import ./policy { Budget, Percent, Plan, Policy, Prefix }
 import ./runs { zone_size }
 import ./scores { Score }
 import ./slots { Tally }
@@ -91,7 +91,7 @@ fn Model.slots(self, end: Int, budget: Budget) -> Tally {
   Tally { count: faults.size, over, worst: faults.max() else panic("it has a slot") }
 }
 
-fn modeled(events: [Event], policy: Policy, only: Str = "") -> Results {
+fn modeled(events: [Event], policy: Policy, only: Prefix? = none) -> Results {
   var results = Results {}, models = List<Model>(), now = events.first()?.time else 0
   for event in events {
     while now < event.time {
@@ -106,7 +106,7 @@ fn modeled(events: [Event], policy: Policy, only: Str = "") -> Results {
     }
 
     // Another container's line is passed over, though the clock has come this far.
-    if not event.name.starts_with(only) { continue }
+    if only is some(text) and not event.name.starts_with(text) { continue }
 
     if event.action is :start(pages) {
       (last_used, is_slow) = (List.filled(pages, now), List.filled(pages, false))
@@ -145,7 +145,7 @@ fn written(ranges: [(Int, Int)]) -> Text {
 }
 
 // What the real replay makes of the events.
-fn replayed(events: [Event], policy: Policy, only: Str = "") -> Results {
+fn replayed(events: [Event], policy: Policy, only: Prefix? = none) -> Results {
   lines = events.map(event => match event.action {
     :start(pages) => "{event.time} start {event.name} {pages}\n"
     :touch(ranges) => "{event.time} touch {event.name} {written(ranges)}\n"
@@ -302,7 +302,8 @@ test "the tolerance is a share of the slots of containers that aren't short" (
 ) {
   budget = Budget { faults: 0, slot: slot * slot * choices.period, tolerance }
   policy = Policy { ..choices.policy(), budget }
-  (events, only) = (any_trace(seed, policy, long_gaps: 0), each("", "c0"))
+  events = any_trace(seed, policy, long_gaps: 0)
+  only: Prefix? = each(none, "c0")
   expect replayed(events, policy, only) == modeled(events, policy, only)
 }
 

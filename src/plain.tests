@@ -6,7 +6,7 @@ import ./damage { Problem }
 import ./driver { drive_to_damage }
 import ./events { Malformed }
 import ./pages { Range }
-import ./policy { Budget, Plan, Policies, Policy, Seconds }
+import ./policy { Budget, Plan, Policies, Policy, Prefix, Seconds }
 
 // The decisions and the containers up to the end or the damage. A refused trace gets no report, but
 // its summaries show whether anything past the damage was replayed.
@@ -87,7 +87,7 @@ fn plainly(text: [u8], policy: Policy) -> Results {
 
 // What the real replay gives for each policy. The seed chooses where the pieces and batches end.
 // Only a single policy has its decisions listed.
-fn in_batches(text: [u8], policies: Policies, seed: Int, only: Str = "") -> List<Results> {
+fn in_batches(text: [u8], policies: Policies, seed: Int, only: Prefix? = none) -> List<Results> {
   var rng = random.new(seed)
   lines_in_piece = 1 + rng.below(1 << rng.below(8))
   parts = text.split_inclusive('\n').chunks(lines_in_piece).map(lines => concat(lines))

@@ -23,11 +23,20 @@ pub fn Policy.periods_per_window(self) -> Size { @window / @period }
 
 pub type Policies = List<Policy> where it.size > 0
 
+pub type Prefix = Text where not it.is_empty(), "can't be empty"
+
 // What a replay is asked to do.
 pub data Plan {
   policies: Policies,
   lists_decisions: Bool = false,
-  only: Text = "",  // what the names that are replayed begin with
+  only: Prefix? = none,  // what the names that are replayed begin with, unless they all are
 }
   // Decisions don't say which policy they're from.
   where policies.size == 1 or not lists_decisions
+
+pub fn Plan.chooses(self, name: [u8]) -> Bool { @only is not some(text) or name.starts_with(text) }
+
+// What every chosen name begins with.
+pub spec fn Plan.prefix(self) -> [u8] {
+  if @only is some(text) { text.bytes } else { [] }
+}

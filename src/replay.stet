@@ -93,7 +93,7 @@ pub fn Replay.finish(take self) -> List<Outcome> {
   // No other container is there to count in any total or slot.
   claim every outcome in result {
     every summary in outcome.containers {
-      summary.name.bytes.starts_with((old @roster).plan.only.bytes)
+      summary.name.bytes.starts_with((old @roster).plan.prefix())
     }
   }
 

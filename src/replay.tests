@@ -3,13 +3,13 @@ import sim
 import tasks
 import ./damage { Problem }
 import ./driver { Batch, drive, one_piece }
-import ./policy { Policies }
+import ./policy { Policies, Prefix }
 
 const strict = Policy { period: 10, window: 20, fault_limit: 0 }
 
 fn replay(lines: [Str]) -> Outcome { replay_text(lines.map(line => "{line}\n").join("")) }
 
-fn replay_text(text: [u8], only: Str = "") -> Outcome {
+fn replay_text(text: [u8], only: Prefix? = none) -> Outcome {
   plan = Plan { policies: [strict], only }
   drive([one_piece(text)], plan).outcomes[0] catch bad { fail bad.problem }
 }

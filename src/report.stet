@@ -128,7 +128,7 @@ fn percent(part: i128, whole: i128) -> Text {
   "{tenths / 10}.{tenths % 10}%"
 }
 
-fn time_span(seconds: Seconds) -> Text {
+pub fn time_span(seconds: Seconds) -> Text {
   var span = ""
   for (count, unit) in [(seconds / 3600, "h"), (seconds / 60 % 60, "m"), (seconds % 60, "s")] {
     if count > 0 { span.add("{count}{unit}") }

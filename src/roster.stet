@@ -29,12 +29,12 @@ pub type Roster {
   // It only ever holds containers that were chosen.
   claim every number, entry in @entries {
     if entry.role is :chosen(tracks) {
-      @names.at(number).starts_with(@plan.only)
-        and every track in tracks { track.has_only(@plan.only.bytes) }
+      @names.at(number).starts_with(@plan.prefix())
+        and every track in tracks { track.has_only(@plan.prefix()) }
     }
   }
   claim every list in @stopped {
-    every each in list { each.summary.name.bytes.starts_with(@plan.only.bytes) }
+    every each in list { each.summary.name.bytes.starts_with(@plan.prefix()) }
   }
   claim every method { @plan == old @plan }
 
@@ -82,7 +82,7 @@ pub fn Roster.replay(edit self, sound: Sound) {
 }
 
 fn role_of(name: [u8], plan: Plan) -> Role {
-  if not name.starts_with(plan.only) { return :passed_over }
+  if not plan.chooses(name) { return :passed_over }
   :chosen(plan.policies.map(policy => Track.new(policy, plan.lists_decisions)))
 }
 
@@ -136,7 +136,7 @@ pub fn Roster.stop_all(edit self, now: Seconds) {
 
 // Takes away one policy's stopped containers, in the order in which they started.
 pub fn Roster.take_summaries(edit self, policy_number: Size) -> List<Summary> {
-  claim every summary in result { summary.name.bytes.starts_with(@plan.only.bytes) }
+  claim every summary in result { summary.name.bytes.starts_with(@plan.prefix()) }
 
   var stopped = @stopped[policy_number].take(), summaries = List<Summary>()
   stopped.sort_by_int(each => each.order)

@@ -12,9 +12,9 @@ pub type Block = Idle<block_size>
 
 pub spec fn pages_in(block: Block, from: Int, to: Int) -> List<Page> {
   claim result.size == max(to - from, 0)
-  claim every i in 0..result.size { result[i] == block.saved(from + i).page }
+  claim every i in 0..result.size { result[i] == block.stored(from + i).page }
 
-  range_list(from, to).map(k => block.saved(k).page)
+  range_list(from, to).map(k => block.stored(k).page)
 }
 
 // The mask of the pages in `from..to`.
@@ -27,7 +27,7 @@ inline fn between(from: Size, to: Size) -> u64 {
 
 pub inline fn has_slow(block: Block, from: Size, to: Size) -> Bool {
   proved require from < to <= block_size
-  claim result or every k in from..to { not block.saved(k).page.is_slow }
+  claim result or every k in from..to { not block.stored(k).page.is_slow }
 
   block.slow & between(from, to) != 0
 }
@@ -40,7 +40,7 @@ pub inline fn touch(edit block: Block, from: Size, to: Size, edit reuses: Histog
   claim records_reuses(old reuses, reuses, pages_in(old block, from, to))
   claim block.scan_count == old block.scan_count
   claim every k in 0..block_size {
-    block.saved(k).page == if from <= k < to { just_used() } else { (old block).saved(k).page }
+    block.stored(k).page == if from <= k < to { just_used() } else { (old block).stored(k).page }
   }
 
   (row, pages) = (block.ages, between(from, to))

@@ -283,8 +283,8 @@ fn Cells.spread(edit self, place: Place, zone: Size) {
     invariant @blocks.size == old @blocks.size + block
     invariant every i in 0..old @blocks.size { @blocks[i] == (old @blocks)[i] }
     invariant every page in start..min(start + block * block_size, stretch.end()) {
-      @blocks[old @blocks.size + (page - start) / block_size].saved((page - start) % block_size)
-        == stretch.saved(page)
+      @blocks[old @blocks.size + (page - start) / block_size].stored((page - start) % block_size)
+        == stretch.stored(page)
     }
 
     @blocks.push(stretch.spread<block_size>(start + block * block_size))

@@ -32,10 +32,10 @@ pub const help = """
 pub type Options {
   pub readonly trace: cli.FileOrDash?,
   fault_limit: CommaList,
-  period: Span?,
+  period: WholeSeconds?,
   window: CommaList?,
   budget: Size?,
-  slot: Span?,
+  slot: WholeSeconds?,
   tolerance: Percent?,
   only: AtMostOnePrefix,
   decisions: Bool,
@@ -53,18 +53,19 @@ type CommaList = Text
 // With a single value, a second --only would silently replace the first.
 type AtMostOnePrefix = List<Prefix> where it.size <= 1, "can only be given once"
 
-type Span = Duration where is_span(it), "must be a whole number of seconds, and at least 1s"
+type WholeSeconds = Duration
+  where is_whole_seconds(it), "must be a whole number of seconds, and at least 1s"
 
-fn is_span(span: Duration) -> Bool {
-  span >= 1s
-    and Seconds.of(span.seconds()) is not none
-    and Duration.from_seconds(span.seconds()) == span
+fn is_whole_seconds(duration: Duration) -> Bool {
+  duration >= 1s
+    and Seconds.of(duration.seconds()) is not none
+    and Duration.from_seconds(duration.seconds()) == duration
 }
 
 // Each item of a list is read as an option of its own, so it takes the same forms as a single
 // value, and gets the same messages.
 data OneLimit { fault_limit: Size }
-data OneWindow { window: Span }
+data OneWindow { window: WholeSeconds }
 
 OneLimit is cli.Cli
 OneWindow is cli.Cli

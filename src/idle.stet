@@ -21,9 +21,9 @@ pub fn Scans.new() -> Scans { Scans {} }
 
 pub fn Scans.add(edit self, threshold: Threshold?) {
   // To a page that catches up later, it's as if the scan had visited it.
-  claim every saved: Saved {
-    if (old self).explains(saved) {
-      @explains(saved) and @caught_up(saved) == (old self).caught_up(saved).after_scan(threshold)
+  claim every stored: Stored {
+    if (old self).explains(stored) {
+      @explains(stored) and @caught_up(stored) == (old self).caught_up(stored).after_scan(threshold)
     }
   }
 
@@ -41,11 +41,11 @@ pub data Idle<n> {
 }
 
 // A place as it's stored, which is as it was after `scan_count` scans.
-pub spec data Saved { page: Page, scan_count: Int }
+pub spec data Stored { page: Page, scan_count: Int }
 
-pub spec fn Idle.saved(self, place: Int) -> Saved {
+pub spec fn Idle.stored(self, place: Int) -> Stored {
   (is_used, is_slow) = (has_bit(@used, place), has_bit(@slow, place))
-  Saved { page: Page { age: @ages.get(place) else 0, is_used, is_slow }, scan_count: @scan_count }
+  Stored { page: Page { age: @ages.get(place) else 0, is_used, is_slow }, scan_count: @scan_count }
 }
 
 pub const all_places = u64.max_value()
@@ -63,8 +63,8 @@ pub inline fn Idle.catch_up(edit self, scans: Scans) {
   require n <= 64
   claim @scan_count == scans.count
   claim every k in 0..n {
-    if scans.explains((old self).saved(k)) {
-      @saved(k).page == scans.caught_up((old self).saved(k))
+    if scans.explains((old self).stored(k)) {
+      @stored(k).page == scans.caught_up((old self).stored(k))
     }
   }
 

@@ -4,7 +4,7 @@
 // it is replayed. This is the one place that refuses a missing page, and the replay relies on it.
 import ./damage { BadLine, Problem }
 import ./pages { PageCount, Range }
-import ./pieces { Action, Piece }
+import ./pieces { LineAction, Piece }
 
 // The size of the container that has a name after its lines, or the first of them that doesn't fit.
 pub type Checked = fits(PageCount?) | misfit(BadLine)
@@ -34,7 +34,12 @@ pub simd fn check(
 }
 
 // Returns the size of the container that has the name after the action, if there is one.
-inline fn size_after(action: Action, name: [u8], running: PageCount?, piece: Piece) -> PageCount? {
+inline fn size_after(
+  action: LineAction,
+  name: [u8],
+  running: PageCount?,
+  piece: Piece,
+) -> PageCount? {
   if action is :start(total) {
     text = name.utf8() else fail Problem.bad_name
     if text.chars.any(char => char.is_unsafe_to_print()) { fail Problem.bad_name }
@@ -47,7 +52,7 @@ inline fn size_after(action: Action, name: [u8], running: PageCount?, piece: Pie
     :packed_touch(numbers, ranges) => if not piece.packed.are_below(numbers, total) {
       check_pages(piece.packed.unpack(numbers, ranges), total)
     }
-    :touch(from, to) => check_pages(piece.ranges[from..to], total)
+    :plain_touch(from, to) => check_pages(piece.ranges[from..to], total)
     :start(_) | :stop => return none
   }
 

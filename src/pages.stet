@@ -9,7 +9,7 @@ part cells, walks, proofs/cells, proofs/pages
 
 import ./ages { Histogram, Threshold, empty_histogram, max_age }
 import ./blocks { Block, block_size }
-import ./idle { Saved, Scans }
+import ./idle { Stored, Scans }
 import ./rules { Page, count_due, count_idle, count_slow, just_used, records_reuses }
 import ./runs { Offset, Runs, zone_size }
 import ./visited { Visited }

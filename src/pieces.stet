@@ -9,15 +9,16 @@ import ./packed { Packed, Packer, Part }
 import ./pages { PageCount, Range }
 import ./policy { Seconds }
 
-// A touch says where its pages are in the piece's `ranges`, or in the lists of its `packed`.
-pub type Action =
+// What a line does, once its pages have been parsed. A plain touch says where they are in the
+// piece's `ranges`, and a packed one where they are in the lists of its `packed`.
+pub type LineAction =
   | start(PageCount)
-  | touch(from: Size, to: Size)
+  | plain_touch(from: Size, to: Size)
   | packed_touch(numbers: Part, ranges: Part)
   | stop
 
 // `number` counts from 1 in each piece, and `name` is the number of the container's name.
-pub data Line { number: Size, time: Seconds, name: Size, action: Action }
+pub data Line { number: Size, time: Seconds, name: Size, action: LineAction }
 
 pub type Piece {
   pub readonly line_count: Size = 0,
@@ -112,13 +113,13 @@ fn Piece.add_event(edit self, line: [u8], known: Names) {
   if event.time < @last_time { fail Problem.time_goes_back(@last_time) }
   @set_time(event.time)
 
-  action: Action = match event.action {
+  action: LineAction = match event.action {
     :start(total) => :start(total)
     :stop => :stop
     :touch(page_list) => {
       from = @ranges.size
       events.parse_ranges(page_list, edit @ranges)
-      :touch(from, @ranges.size)
+      :plain_touch(from, @ranges.size)
     }
   }
 
@@ -130,7 +131,7 @@ inline fn Piece.set_time(edit self, time: Seconds) {
   @last_time = time
 }
 
-inline fn Piece.push(edit self, name: [u8], action: Action, known: Names) {
+inline fn Piece.push(edit self, name: [u8], action: LineAction, known: Names) {
   name_number = known.find(name) else @known_names + @new_names.add(name)
   @lines.push(Line { number: @line_count, time: @last_time, name: name_number, action })
 }

@@ -7,7 +7,7 @@ part proofs/runs
 
 import masks
 import ./ages { Histogram, max_age }
-import ./idle { Idle, Saved, Scans, all_places, places_before }
+import ./idle { Idle, Stored, Scans, all_places, places_before }
 import ./rules { Page, count_slow, just_used, records_reuses }
 
 pub const zone_size = 1 << 15
@@ -40,23 +40,23 @@ pub spec fn Runs.spans(self, from: Int, to: Int) -> Bool {
 }
 
 // How a page is stored.
-pub spec fn Runs.saved(self, page: Int) -> Saved { @idle.saved(run_of(@starts, page)) }
+pub spec fn Runs.stored(self, page: Int) -> Stored { @idle.stored(run_of(@starts, page)) }
 
 pub spec fn Runs.pages_in(self, from: Int, to: Int) -> List<Page> {
   claim result.size == max(to - from, 0)
-  claim every i in 0..result.size { result[i] == @saved(from + i).page }
+  claim every i in 0..result.size { result[i] == @stored(from + i).page }
 
-  range_list(from, to).map(page => @saved(page).page)
+  range_list(from, to).map(page => @stored(page).page)
 }
 
 // True if this is `before` with the pages in `from..to` just used, and the others as they were.
 pub spec fn Runs.follows_use(self, before: Runs, from: Int, to: Int) -> Bool {
   @spans(before.start(), before.end()) and every page in before.start()..before.end() {
-    @saved(page)
+    @stored(page)
       == if from <= page < to {
-        Saved { ..before.saved(page), page: just_used() }
+        Stored { ..before.stored(page), page: just_used() }
       } else {
-        before.saved(page)
+        before.stored(page)
       }
   }
 }
@@ -65,7 +65,7 @@ pub spec fn Runs.follows_use(self, before: Runs, from: Int, to: Int) -> Bool {
 pub fn Runs.new(end: Offset) -> Runs {
   claim result.spans(0, end) and not result.is_full()
   claim every page in 0..end {
-    result.saved(page) == Saved { page: just_used(), scan_count: 0 }
+    result.stored(page) == Stored { page: just_used(), scan_count: 0 }
   }
 
   var starts = [end; lanes]
@@ -111,8 +111,8 @@ pub inline fn Runs.catch_up(edit self, scans: Scans) {
   claim @is_ordered() == (old self).is_ordered() and @is_full() == (old self).is_full()
   claim @start() == (old self).start() and @end() == (old self).end()
   claim every page in @start()..@end() {
-    if scans.explains((old self).saved(page)) {
-      @saved(page) == scans.brought_up((old self).saved(page))
+    if scans.explains((old self).stored(page)) {
+      @stored(page) == scans.brought_up((old self).stored(page))
     }
   }
 
@@ -121,14 +121,14 @@ pub inline fn Runs.catch_up(edit self, scans: Scans) {
 
 pub inline fn Runs.has_slow(self, from: Offset, to: Offset) -> Bool {
   proved require @has(from, to)
-  claim result or every page in from..to { not @saved(page).page.is_slow }
+  claim result or every page in from..to { not @stored(page).page.is_slow }
 
   (@idle.slow & places_before(@count_before(to))) >> @find(from) != 0
 }
 
 // This is `touch` for one page.
 pub inline fn Runs.touch_page(edit self, page: Offset, edit reuses: Histogram) -> Size {
-  proved require @has(page, page + 1) and not @is_full() and @saved(page).page.is_possible()
+  proved require @has(page, page + 1) and not @is_full() and @stored(page).page.is_possible()
   claim @follows_use(old self, page, page + 1)
   claim result == count_slow((old self).pages_in(page, page + 1))
   claim records_reuses(old reuses, reuses, (old self).pages_in(page, page + 1))
@@ -146,7 +146,7 @@ pub inline fn Runs.touch_page(edit self, page: Offset, edit reuses: Histogram) -
 // Returns how many were slow.
 pub inline fn Runs.touch(edit self, from: Offset, to: Offset, edit reuses: Histogram) -> Size {
   proved require @has(from, to) and not @is_full()
-  proved require every page in from..to { @saved(page).page.is_possible() }
+  proved require every page in from..to { @stored(page).page.is_possible() }
   claim @follows_use(old self, from, to)
   claim result == count_slow((old self).pages_in(from, to))
   claim records_reuses(old reuses, reuses, (old self).pages_in(from, to))
@@ -252,9 +252,9 @@ inline fn Runs.mark_used(edit self, from: Offset, to: Offset) {
   prove place <= next + 1 and place <= lanes - 3
 
   // The runs before the new one stay in their lanes, and those from `next` on follow it.
-  prove every k in 0..place { @idle.saved(k) == was.idle.saved(k) }
+  prove every k in 0..place { @idle.stored(k) == was.idle.stored(k) }
   prove every k in place + 1..lanes {
-    k - place - 1 + next >= lanes or @idle.saved(k) == was.idle.saved(k - place - 1 + next)
+    k - place - 1 + next >= lanes or @idle.stored(k) == was.idle.stored(k - place - 1 + next)
   }
 
   prove @spans(was.start(), was.end())
@@ -272,9 +272,9 @@ inline fn Runs.move_runs(edit self, source: Int, target: Int) {
     @starts[k] == (old @starts)[if k < target { k } else { min(k - target + source, lanes - 1) }]
   }
 
-  claim every k in 0..target { @idle.saved(k) == (old @idle).saved(k) }
+  claim every k in 0..target { @idle.stored(k) == (old @idle).stored(k) }
   claim every k in target..min(lanes, lanes + target - source) {
-    @idle.saved(k) == (old @idle).saved(k - target + source)
+    @idle.stored(k) == (old @idle).stored(k - target + source)
   }
 
   claim @idle.scan_count == old @idle.scan_count
@@ -302,7 +302,7 @@ pub inline fn Runs.extend(edit self, end: Offset) {
   proved require @is_ordered() and @start() < @end() <= end
   claim @spans((old self).start(), end) and @is_full() == (old self).is_full()
   claim every page in @start()..end {
-    @saved(page) == (old self).saved(min(page, (old self).end() - 1))
+    @stored(page) == (old self).stored(min(page, (old self).end() - 1))
   }
 
   old_end = @end()
@@ -318,8 +318,8 @@ pub inline fn Runs.extend(edit self, end: Offset) {
 pub inline fn Runs.split_off(edit self, at: Offset) -> Runs {
   proved require @is_ordered() and @start() < at < @end()
   claim @spans((old self).start(), at) and result.spans(at, (old self).end())
-  claim every page in @start()..at { @saved(page) == (old self).saved(page) }
-  claim every page in at..result.end() { result.saved(page) == (old self).saved(page) }
+  claim every page in @start()..at { @stored(page) == (old self).stored(page) }
+  claim every page in at..result.end() { result.stored(page) == (old self).stored(page) }
 
   var rest = self
   first = @find(at)
@@ -338,7 +338,7 @@ pub inline fn Runs.split_off(edit self, at: Offset) -> Runs {
 pub inline fn Runs.join_alike(edit self) {
   proved require @is_ordered()
   claim @spans((old self).start(), (old self).end())
-  claim every page in @start()..@end() { @saved(page) == (old self).saved(page) }
+  claim every page in @start()..@end() { @stored(page) == (old self).stored(page) }
 
   Idle { ages, used, slow, .. } = @idle
   same_age = u64(masks.bitmask_x32(k => ages[k] == ages[max(k - 1, 0)]))
@@ -348,7 +348,7 @@ pub inline fn Runs.join_alike(edit self) {
   var alike = same_age & ~differs & places_before(@size())
   while alike != 0 {
     invariant every k in 0..64 {
-      if has_bit(alike, k) { 0 < k < lanes - 1 and @idle.saved(k) == @idle.saved(k - 1) }
+      if has_bit(alike, k) { 0 < k < lanes - 1 and @idle.stored(k) == @idle.stored(k - 1) }
     }
 
     run = alike.bit_width() - 1
@@ -360,10 +360,12 @@ pub inline fn Runs.join_alike(edit self) {
 
 // Gives a run's pages to the run before it.
 inline fn Runs.drop_run(edit self, run: Int) {
-  proved require @is_ordered() and 0 < run < lanes - 1 and @idle.saved(run) == @idle.saved(run - 1)
+  proved require @is_ordered()
+    and 0 < run < lanes - 1
+    and @idle.stored(run) == @idle.stored(run - 1)
   claim @spans((old self).start(), (old self).end())
-  claim every page in @start()..@end() { @saved(page) == (old self).saved(page) }
-  claim every k in 0..run { @idle.saved(k) == (old @idle).saved(k) }
+  claim every page in @start()..@end() { @stored(page) == (old self).stored(page) }
+  claim every k in 0..run { @idle.stored(k) == (old @idle).stored(k) }
 
   @move_runs(run + 1, run)
 }
@@ -373,7 +375,7 @@ pub fn Runs.spread<n>(self, first: Size) -> Idle<n> {
   require n <= 64
   proved require @is_ordered()
   claim every k in 0..n {
-    if @start() <= first + k < @end() { result.saved(k) == @saved(first + k) }
+    if @start() <= first + k < @end() { result.stored(k) == @stored(first + k) }
   }
 
   var pages = Idle { ages: [u8(0); n], used: all_places, slow: 0, scan_count: @idle.scan_count }
@@ -382,7 +384,7 @@ pub fn Runs.spread<n>(self, first: Size) -> Idle<n> {
       if first + k >= @starts[run] {
         has_bit(pages.used, k) and not has_bit(pages.slow, k)
       } else if first + k >= @start() {
-        pages.saved(k) == @saved(first + k)
+        pages.stored(k) == @stored(first + k)
       }
     }
 

@@ -104,7 +104,7 @@ fn Track.add_line(
   match line.action {
     :packed_touch(numbers, ranges) =>
       waiting.touches.push(Touch { time: line.time, packed: piece.packed, numbers, ranges })
-    :touch(from, to) => running.container.touch(line.time, piece.ranges[from..to])
+    :plain_touch(from, to) => running.container.touch(line.time, piece.ranges[from..to])
     :start(_) | :stop => @stop(line.time)
   }
 }

@@ -19,16 +19,16 @@ spec fn block_index(place: Int, page: Int, bits: CellBits) -> Int {
 
 spec fn Cells.index_of(self, page: Int) -> Int { block_index(@place_of(page), page, @cell_bits) }
 
-spec fn Cells.saved(self, page: Int) -> Saved {
+spec fn Cells.stored(self, page: Int) -> Stored {
   if @place_of(page) % 2 == 1 and @blocks.get(@index_of(page)) is some(block) {
-    block.saved(page % block_size)
+    block.stored(page % block_size)
   } else {
-    @stretch(@place_of(page)).saved(page % zone_size)
+    @stretch(@place_of(page)).stored(page % zone_size)
   }
 }
 
 // The page as it would be if it caught up now.
-spec fn Cells.page(self, page: Int) -> Page { @scans.caught_up(@saved(page)) }
+spec fn Cells.page(self, page: Int) -> Page { @scans.caught_up(@stored(page)) }
 
 spec fn Cells.pages_in(self, from: Int, to: Int) -> List<Page> {
   claim result.size == max(to - from, 0)
@@ -108,7 +108,7 @@ spec fn Cells.has_room(self, page: Int) -> Bool {
 }
 
 spec fn Cells.is_valid(self) -> Bool {
-  @is_laid_out() and every page in 0..@total { @has_room(page) and @scans.explains(@saved(page)) }
+  @is_laid_out() and every page in 0..@total { @has_room(page) and @scans.explains(@stored(page)) }
 }
 
 // The page isn't in the middle of a stretch.
@@ -168,7 +168,8 @@ spec fn Cells.follows_stride(
 // Every page is stored as it was, and only those that were at `place` may be somewhere else.
 spec fn Cells.rearranges(self, before: Cells, place: Int) -> Bool {
   @is_like(before) and every page in 0..@total {
-    @saved(page) == before.saved(page) and (before.place_of(page) == place or @stays(before, page))
+    @stored(page) == before.stored(page)
+      and (before.place_of(page) == place or @stays(before, page))
   }
 }
 
@@ -219,10 +220,10 @@ proof fn stretch_changed(before: Cells, after: Cells, place: Int, zone: Int) {
   claim every page in 0..after.total {
     after.place_of(page) == before.place_of(page)
       and if before.place_of(page) == place {
-        after.saved(page) == after.stretch(place).saved(page - zone)
-          and before.saved(page) == before.stretch(place).saved(page - zone)
+        after.stored(page) == after.stretch(place).stored(page - zone)
+          and before.stored(page) == before.stretch(place).stored(page - zone)
       } else {
-        after.stays(before, page) and after.saved(page) == before.saved(page)
+        after.stays(before, page) and after.stored(page) == before.stored(page)
       }
   }
 
@@ -240,8 +241,8 @@ spec fn Cells.is_caught_up(self, place: Int, current: Runs) -> Bool {
   current.spans(stretch.start(), stretch.end())
     and not current.is_full()
     and every page in stretch.start()..stretch.end() {
-      @scans.explains(stretch.saved(page))
-        and current.saved(page) == @scans.brought_up(stretch.saved(page))
+      @scans.explains(stretch.stored(page))
+        and current.stored(page) == @scans.brought_up(stretch.stored(page))
     }
 }
 
@@ -251,18 +252,20 @@ proof fn stretch_caught_up(cells: Cells, place: Int, zone: Int, current: Runs, f
   require current.is_full() == cells.stretch(place).is_full(),
     current.start() <= from < to <= current.end()
   require every page in current.start()..current.end() {
-    if cells.scans.explains(cells.stretch(place).saved(page)) {
-      current.saved(page) == cells.scans.brought_up(cells.stretch(place).saved(page))
+    if cells.scans.explains(cells.stretch(place).stored(page)) {
+      current.stored(page) == cells.scans.brought_up(cells.stretch(place).stored(page))
     }
   }
 
   claim cells.is_caught_up(place, current)
   claim current.pages_in(from, to) == cells.pages_in(zone + from, zone + to)
-  claim every page in from..to { current.saved(page).page.is_possible() }
-  claim every page in zone + from..zone + to { cells.page(page) == current.saved(page - zone).page }
+  claim every page in from..to { current.stored(page).page.is_possible() }
+  claim every page in zone + from..zone + to {
+    cells.page(page) == current.stored(page - zone).page
+  }
 
   prove every page in current.start()..current.end() {
-    cells.saved(zone + page) == cells.stretch(place).saved(page)
+    cells.stored(zone + page) == cells.stretch(place).stored(page)
   }
 }
 
@@ -283,18 +286,18 @@ proof fn stretch_was_used(
     and after.begins_at(zone + current.end())
   claim after.follows_use(before, zone + from, zone + to)
   claim every page in 0..after.total {
-    after.scans.explains(after.saved(page))
+    after.scans.explains(after.stored(page))
       and (after.place_of(page) == place or after.has_room(page))
   }
 
   stretch_changed(before, after, place, zone)
   stretch_ends(after, place, zone)
   prove every page in 0..after.total {
-    after.scans.explains(after.saved(page))
+    after.scans.explains(after.stored(page))
       and after.page(page)
         == if zone + from <= page < zone + to { just_used() } else { before.page(page) }
   } by {
-    idle.stays_caught_up(before.scans, before.saved(page))
+    idle.stays_caught_up(before.scans, before.stored(page))
   }
 }
 
@@ -304,16 +307,16 @@ proof fn block_caught_up(cells: Cells, at: Int, end: Int, current: Block) {
   require cells.is_block_caught_up(at, current)
   claim blocks.pages_in(current, at % block_size, at % block_size + end - at)
     == cells.pages_in(at, end)
-  claim every page in at..end { cells.page(page) == current.saved(page % block_size).page }
+  claim every page in at..end { cells.page(page) == current.stored(page % block_size).page }
 
-  prove every page in at..end { cells.page(page) == current.saved(page % block_size).page } by {
+  prove every page in at..end { cells.page(page) == current.stored(page % block_size).page } by {
     same_block(cells, at, page)
   }
 }
 
 spec fn Cells.is_block_caught_up(self, at: Int, current: Block) -> Bool {
   @blocks.get(@index_of(at)) is some(block) and every k in 0..block_size {
-    if @scans.explains(block.saved(k)) { current.saved(k) == @scans.brought_up(block.saved(k)) }
+    if @scans.explains(block.stored(k)) { current.stored(k) == @scans.brought_up(block.stored(k)) }
   }
 }
 
@@ -330,11 +333,11 @@ proof fn block_was_used(before: Cells, after: Cells, at: Int, end: Int, current:
   }
 
   require every k in 0..block_size {
-    after.blocks[before.index_of(at)].saved(k)
+    after.blocks[before.index_of(at)].stored(k)
       == if at % block_size <= k < at % block_size + end - at {
-        Saved { ..current.saved(k), page: just_used() }
+        Stored { ..current.stored(k), page: just_used() }
       } else {
-        current.saved(k)
+        current.stored(k)
       }
   }
 
@@ -345,13 +348,13 @@ proof fn block_was_used(before: Cells, after: Cells, at: Int, end: Int, current:
   prove after.has_blocks()
   prove after.has_stretches()
   prove every page in 0..after.total {
-    after.scans.explains(after.saved(page))
+    after.scans.explains(after.stored(page))
       and after.page(page) == if at <= page < end { just_used() } else { before.page(page) }
   } by {
     if page / block_size == at / block_size {
       same_block(before, at, page)
     } else {
-      prove after.saved(page) == before.saved(page)
+      prove after.stored(page) == before.stored(page)
     }
   }
 }
@@ -365,7 +368,7 @@ proof fn starts_valid(cells: Cells) {
     stretch.spans(0, min(cells.total - i * zone_size, zone_size))
       and not stretch.is_full()
       and every page in 0..stretch.end() {
-        stretch.saved(page) == Saved { page: just_used(), scan_count: 0 }
+        stretch.stored(page) == Stored { page: just_used(), scan_count: 0 }
       }
   }
 
@@ -450,8 +453,8 @@ proof fn stretches_were_joined(
     .spans(before.stretch(previous).start(), before.stretch(place).end())
   require after.stretch(previous).is_full() == before.stretch(previous).is_full()
   require every page in after.stretch(previous).start()..after.stretch(previous).end() {
-    after.stretch(previous).saved(page)
-      == before.stretch(previous).saved(min(page, before.stretch(previous).end() - 1))
+    after.stretch(previous).stored(page)
+      == before.stretch(previous).stored(min(page, before.stretch(previous).end() - 1))
   }
 
   require every page in zone + before.stretch(place).start() - 1
@@ -475,7 +478,7 @@ proof fn stretches_were_joined(
 
   prove before.place_of(start - 1) == previous
   prove every page in 0..after.total {
-    after.saved(page) == before.saved(if start <= page < end { start - 1 } else { page })
+    after.stored(page) == before.stored(if start <= page < end { start - 1 } else { page })
   }
 
   prove every page in 0..after.total { after.has_room(page) }
@@ -503,12 +506,12 @@ proof fn stretch_was_split(
 
   require after.stretch(other).spans(cut, before.stretch(place).end())
   require every page in cut..before.stretch(place).end() {
-    after.stretch(other).saved(page) == before.stretch(place).saved(page)
+    after.stretch(other).stored(page) == before.stretch(place).stored(page)
   }
 
   require after.stretch(place).spans(before.stretch(place).start(), cut)
   require every page in before.stretch(place).start()..cut {
-    after.stretch(place).saved(page) == before.stretch(place).saved(page)
+    after.stretch(place).stored(page) == before.stretch(place).stored(page)
   }
 
   claim after.is_laid_out() and after.rearranges(before, place)
@@ -575,8 +578,8 @@ proof fn stretch_was_spread(
   require every page in before.stretch(place).start()..before.stretch(place).end() {
     after.blocks.get(before.blocks.size + (page - before.stretch(place).start()) / block_size)
         is some(block)
-      and block.saved((page - before.stretch(place).start()) % block_size)
-        == before.stretch(place).saved(page)
+      and block.stored((page - before.stretch(place).start()) % block_size)
+        == before.stretch(place).stored(page)
   }
 
   claim after.is_laid_out() and after.rearranges(before, place)
@@ -605,7 +608,7 @@ proof fn stretch_was_spread(
     finds_stretch(before, page)
   }
 
-  prove every page in start..end { after.saved(page) == before.saved(page) } by {
-    prove before.saved(page) == before.stretch(place).saved(page - zone)
+  prove every page in start..end { after.stored(page) == before.stored(page) } by {
+    prove before.stored(page) == before.stretch(place).stored(page - zone)
   }
 }

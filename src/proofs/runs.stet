@@ -43,7 +43,7 @@ proof fn count_by_runs(
 ) {
   require runs.has(from, to), 0 <= end <= lanes
   require every k in 0..lanes {
-    size(k) == if test(runs.idle.saved(k).page) { overlap(runs, k, from, to) } else { 0 }
+    size(k) == if test(runs.idle.stored(k).page) { overlap(runs, k, from, to) } else { 0 }
   }
 
   decreases end
@@ -53,7 +53,7 @@ proof fn count_by_runs(
   if end > 0 {
     count_by_runs(runs, from, to, end - 1, test, size)
     (a, b) = (cut_start(runs, end - 1, from, to), cut_start(runs, end, from, to))
-    all_alike(runs.pages_in(a, b), runs.idle.saved(end - 1).page, test)
+    all_alike(runs.pages_in(a, b), runs.idle.stored(end - 1).page, test)
   }
 }
 
@@ -63,7 +63,7 @@ proof fn all_alike(pages: [Page], like: Page, test: fn(Page) -> Bool) {
 }
 
 proof fn sizes_count_slow(runs: Runs, from: Int, to: Int, sizes: [Offset; lanes], mask: u64) {
-  require runs.has(from, to), every page in from..to { runs.saved(page).page.is_possible() }
+  require runs.has(from, to), every page in from..to { runs.stored(page).page.is_possible() }
   require every k in 0..lanes {
     sizes[k] == if has_bit(runs.idle.used, k) { 0 } else { overlap(runs, k, from, to) }
   }

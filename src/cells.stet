@@ -11,8 +11,15 @@ type CellBits = Int where 6 <= it <= 12
 // A container has up to this many cells, unless they're as large as they can be.
 const usual_cells = 2048
 
-// Twice the index of a cell's stretch, or one more than twice the number of a cell that was spread.
+// Where a cell's ages are. The lowest bit says whether the cell was spread, and the rest is an
+// index: that of its stretch, or its own among the cells that were spread.
 type Place = u32
+
+inline fn place_of_stretch(index: Size) -> Place { Place(2 * index) }
+inline fn place_of_spread(index: Size) -> Place { Place(2 * index + 1) }
+
+inline fn is_spread(place: Place) -> Bool { place % 2 == 1 }
+inline fn index_in(place: Place) -> u32 { place / 2 }
 
 type Cells {
   total: ProofOnly<PageCount>,
@@ -36,7 +43,7 @@ fn Cells.new(total: PageCount) -> Cells {
 
   places = List.filled_by(
     ((total - 1) >> cell_bits) + 1,
-    cell => Place(2 * ((cell << cell_bits) / zone_size)),
+    cell => place_of_stretch((cell << cell_bits) / zone_size),
   )
 
   cells = Cells { total: proof_only(total), cell_bits, places, stretches }
@@ -53,7 +60,9 @@ inline fn Cells.scan(edit self, threshold: Threshold?) {
   @scans.add(threshold)
 }
 
-inline fn Cells.prefetch(self, page: Size) { @stretches.prefetch(@places[page >> @cell_bits] / 2) }
+inline fn Cells.prefetch(self, page: Size) {
+  @stretches.prefetch(index_in(@places[page >> @cell_bits]))
+}
 
 // Uses one page. Returns 1 if it was slow.
 inline fn Cells.touch_page(edit self, page: Size, edit reuses: Histogram) -> Size {
@@ -62,7 +71,7 @@ inline fn Cells.touch_page(edit self, page: Size, edit reuses: Histogram) -> Siz
   claim (old self).counts_use(page, page + 1, result, old reuses, reuses)
 
   place = @find(page)
-  if place % 2 == 1 {
+  if is_spread(place) {
     (index, k) = (@block_of(place, page), page % block_size)
     edit block = @blocks[index]
     block.catch_up(@scans)
@@ -74,7 +83,7 @@ inline fn Cells.touch_page(edit self, page: Size, edit reuses: Histogram) -> Siz
   }
 
   (zone, offset) = (page - page % zone_size, Offset(page % zone_size))
-  edit stretch = @stretches[place / 2]
+  edit stretch = @stretches[index_in(place)]
   stretch.catch_up(@scans)
   spec current = stretch
   proof stretch_caught_up(old self, place, zone, current, offset, offset + 1)
@@ -102,7 +111,7 @@ inline fn Cells.step(
   claim @follows_stride(old self, at, last, spares_slow, result, old reuses, reuses)
 
   place = @find(at)
-  if place % 2 == 1 {
+  if is_spread(place) {
     @step_in_block(place, at, last, spares_slow, edit reuses)
   } else {
     @step_in_stretch(place, at, last, spares_slow, follows_use, edit reuses)
@@ -117,7 +126,7 @@ inline fn Cells.step_in_block(
   spares_slow: Bool,
   edit reuses: Histogram,
 ) -> Stride {
-  proved require @is_valid() and at <= last < @total and place == @place_of(at) and place % 2 == 1
+  proved require @is_valid() and at <= last < @total and place == @place_of(at) and is_spread(place)
   claim @follows_stride(old self, at, last, spares_slow, result, old reuses, reuses)
 
   end = min(at | (block_size - 1), last) + 1
@@ -148,12 +157,15 @@ inline fn Cells.step_in_stretch(
   follows_use: Bool,
   edit reuses: Histogram,
 ) -> Stride {
-  proved require @is_valid() and at <= last < @total and place == @place_of(at) and place % 2 == 0
+  proved require @is_valid()
+    and at <= last < @total
+    and place == @place_of(at)
+    and not is_spread(place)
   proved require not follows_use or (@begins_at(at) and at > 0 and @page(at - 1) == just_used())
   claim @follows_stride(old self, at, last, spares_slow, result, old reuses, reuses)
 
   proof finds_stretch(self, at)
-  edit stretch = @stretches[place / 2]
+  edit stretch = @stretches[index_in(place)]
   zone = at - at % zone_size
   (from, to) = (Offset(at - zone), Offset(min(last + 1 - zone, Int(stretch.end()))))
   stretch.catch_up(@scans)
@@ -186,7 +198,7 @@ inline fn Cells.find(self, page: Size) -> Place {
 inline fn Cells.block_of(self, place: Place, page: Size) -> Size {
   claim result == block_index(place, page, @cell_bits)
 
-  ((Int(place / 2) << @cell_bits) + (page & ((1 << @cell_bits) - 1))) / block_size
+  ((Int(index_in(place)) << @cell_bits) + (page & ((1 << @cell_bits) - 1))) / block_size
 }
 
 // Records that the cells which have the pages in `from..to` are now at `place`.
@@ -211,13 +223,13 @@ inline fn Cells.join_to_previous(edit self, place: Place, zone: Size) {
   claim @is_valid() and @follows_use(old self, 0, 0)
   claim @begins_at(zone + (old self).stretch(place).end())
 
-  (start, end) = (@stretches[place / 2].start(), @stretches[place / 2].end())
+  (start, end) = (@stretches[index_in(place)].start(), @stretches[index_in(place)].end())
   previous = @find(zone + start - 1)
   proof stretch_ends(self, place, zone)
-  if previous % 2 == 1 { return }
+  if is_spread(previous) { return }
 
   prove @has_stretch(previous, zone) and @stretch(previous).end() == start
-  @stretches[previous / 2].extend(end)
+  @stretches[index_in(previous)].extend(end)
   @assign(zone + start, zone + end, previous)
   @spare_stretches.push(place)
   proof stretches_were_joined(old self, self, place, previous, zone)
@@ -229,7 +241,7 @@ simd fn Cells.make_room(edit self, place: Place, zone: Size) {
   claim @is_laid_out() and @rearranges(old self, place)
   claim every page in 0..@total { (old self).place_of(page) != place or @has_room(page) }
 
-  edit stretch = @stretches[place / 2]
+  edit stretch = @stretches[index_in(place)]
   stretch.join_alike()
   proof stretch_changed(old self, self, place, zone)
   if not stretch.is_full() { return }
@@ -245,9 +257,9 @@ simd fn Cells.make_room(edit self, place: Place, zone: Size) {
   other = @split(place, zone, Offset(cut))
   spec halved = self
 
-  if @stretches[place / 2].is_full() { @make_room(place, zone) }
+  if @stretches[index_in(place)].is_full() { @make_room(place, zone) }
   proof keeps_stretch(halved, self, place, other, zone)
-  if @stretches[other / 2].is_full() { @make_room(other, zone) }
+  if @stretches[index_in(other)].is_full() { @make_room(other, zone) }
 }
 
 // Moves a stretch's pages from `cut` on to another, and returns that one's place.
@@ -261,9 +273,14 @@ inline fn Cells.split(edit self, place: Place, zone: Size, cut: Offset) -> Place
     ((old self).place_of(page) == place) == (@place_of(page) == place or @place_of(page) == result)
   }
 
-  rest = @stretches[place / 2].split_off(cut)
-  other = @spare_stretches.pop() else Place(2 * @stretches.size)
-  if other / 2 == @stretches.size { @stretches.push(rest) } else { @stretches[other / 2] = rest }
+  rest = @stretches[index_in(place)].split_off(cut)
+  other = @spare_stretches.pop() else place_of_stretch(@stretches.size)
+  if index_in(other) == @stretches.size {
+    @stretches.push(rest)
+  } else {
+    @stretches[index_in(other)] = rest
+  }
+
   @assign(zone + cut, zone + rest.end(), other)
   proof stretch_was_split(old self, self, place, other, zone, cut)
   other
@@ -276,9 +293,9 @@ fn Cells.spread(edit self, place: Place, zone: Size) {
   claim @is_laid_out() and @rearranges(old self, place)
   claim every page in 0..@total { (old self).place_of(page) != place or @has_room(page) }
 
-  stretch = @stretches[place / 2]
+  stretch = @stretches[index_in(place)]
   (start, cell_size) = (Int(stretch.start()), 1 << @cell_bits)
-  spread_place = Place(2 * (@blocks.size * block_size / cell_size) + 1)
+  spread_place = place_of_spread(@blocks.size * block_size / cell_size)
   for block in 0..cell_size / block_size {
     invariant @blocks.size == old @blocks.size + block
     invariant every i in 0..old @blocks.size { @blocks[i] == (old @blocks)[i] }

@@ -58,10 +58,10 @@ fn Pages.look(self) -> List<PlainPage> {
   var seen = List<PlainPage>()
   for first in 0..@total by block_size {
     place = @cells.places[first >> @cells.cell_bits]
-    var idle = if place % 2 == 1 {
+    var idle = if is_spread(place) {
       copy @cells.blocks[@cells.block_of(place, first)]
     } else {
-      @cells.stretches[place / 2].spread<block_size>(first % zone_size)
+      @cells.stretches[index_in(place)].spread<block_size>(first % zone_size)
     }
 
     idle.catch_up(@cells.scans)

@@ -1,4 +1,6 @@
 // What the table of cells has to keep true, and why each change to it does.
+//
+// A place is decoded here by its own arithmetic, so that a slip in the code's helpers isn't shared.
 part of pages
 
 // How to read a page from the cells.

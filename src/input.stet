@@ -12,6 +12,10 @@ const usual_sizes = Sizes { piece_bytes: 1 << 18, pieces_per_batch: 24 }
 
 data Sizes { piece_bytes: Size, pieces_per_batch: Size } where piece_bytes > 0, pieces_per_batch > 0
 
+// A piece's last line usually runs on past its end. Reading this much further, which is 4 KiB at
+// the usual size, nearly always gets the rest without a second read, and adds little to the first.
+fn Sizes.read_ahead(self) -> Size { @piece_bytes / 64 }
+
 const byte_order_mark = "\u{feff}"
 
 fn without_mark(text: [u8]) -> [u8] { text.strip_prefix(byte_order_mark) else text }
@@ -89,7 +93,7 @@ fn TraceFile.next(edit self, known: Names) -> List<Piece>? {
 // Parses the lines that begin in `from..to`. That takes the byte before, and the rest of the last.
 fn TraceFile.parse_lines(self, from: Size, to: Size, known: Names) -> Piece {
   first = max(from - 1, 0)
-  var text = @read(first, to + @sizes.piece_bytes / 64)
+  var text = @read(first, to + @sizes.read_ahead())
   last = to - 1 - first
   start = if from == 0 { 0 } else { text.find_or_end('\n') + 1 }
   if start > last { return Piece.parse("", known) }

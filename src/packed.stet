@@ -16,6 +16,12 @@ const max_digits = 8
 // How many numbers are collected before their digits are converted.
 const words_at_once = 1024
 
+// How many numbers `add_words` takes from a block without looking at its count. With their
+// separators, 13 numbers of four digits fill a block, so the first covers any that are that long.
+// The second covers those of three digits, with one to spare. Only shorter ones need a loop.
+const usual_words = 13
+const crowded_words = 17
+
 // Where a line's items are in a list.
 pub data Part { from: u32, to: u32 }
 
@@ -271,10 +277,10 @@ inline fn Packer.add_words(edit self, block: [u8], number_ends: u64) {
   count = number_ends.count_ones()
 
   var left = number_ends
-  for k in 0..13 { words[k] = next_word(block, edit left) }
-  if count > 13 {
-    for k in 13..17 { words[k] = next_word(block, edit left) }
-    for k in 17..count { words[k] = next_word(block, edit left) }
+  for k in 0..usual_words { words[k] = next_word(block, edit left) }
+  if count > usual_words {
+    for k in usual_words..crowded_words { words[k] = next_word(block, edit left) }
+    for k in crowded_words..count { words[k] = next_word(block, edit left) }
   }
 
   @word_count += count

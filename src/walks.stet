@@ -55,7 +55,10 @@ inline fn Pages.step_until(
   while streak.end < end {
     invariant old streak.end <= streak.end <= max(old streak.end, end)
     invariant streak.first >= old streak.first and @has_used(streak)
+
+    // Each page so far has been used or spared, and no other has changed.
     invariant @has_gone_on(old self, old streak.end, streak.end, old spared, spared, spares_slow)
+
     invariant not follows_use
       or streak.end >= end
       or (@cells.begins_at(streak.end) and streak.first < streak.end)
